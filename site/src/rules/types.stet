@@ -1,0 +1,53 @@
+// The types that people search by, and that the library's functions have.
+
+// A variable is one that the person named, a blank that she left, or one of a library function's.
+// So her `a` can never be mistaken for a function's `a`.
+pub type Owner = person | blank | library
+
+// A variable has no name here, which is why no name can affect a search.
+pub data Variable { owner: Owner, number: Int }
+
+// What builds a type from its parts. A function's two parts are what it takes and what it returns.
+pub type Former = function | list | tuple | named(Text)
+
+pub type Type = variable(Variable) | built(Former, List<Type>)
+
+pub fn named(name: Str) -> Type { :built(:named(name), []) }
+
+// A tuple of one thing is just that thing.
+pub fn tuple(parts: [Type]) -> Type {
+  if parts is [only] { only } else { :built(:tuple, parts) }
+}
+
+// A function of several arguments takes the first, and returns a function of the rest.
+pub fn function(arguments: [Type], returned: Type) -> Type {
+  var whole = copy returned
+  for argument in reverse arguments { whole = :built(:function, [argument, whole]) }
+  whole
+}
+
+pub fn Type.arguments(self) -> List<Type> {
+  :built(:function, [first, rest]) = self else return []
+  [first] + rest.arguments()
+}
+
+// What's left once every argument has been given.
+pub fn Type.returned(self) -> Type {
+  if self is :built(:function, [_, rest]) { rest.returned() } else { self }
+}
+
+// This type and every type inside it, from left to right.
+pub fn Type.nested(self) -> List<Type> {
+  :built(_, parts) = self else return [self]
+  [self] + parts.flat_map(part => part.nested())
+}
+
+// Each variable once, in the order that they first appear.
+pub fn Type.variables(self) -> List<Variable> {
+  var found = List<Variable>()
+  for inner in @nested() {
+    if inner is :variable(variable) and not found.has(variable) { found.push(variable) }
+  }
+
+  found
+}

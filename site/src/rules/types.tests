@@ -1,0 +1,13 @@
+test "a function comes apart into what it was built from" {
+  (int, text) = (named("Int"), named("Text"))
+  callback = function([int], text)
+  whole = function([callback, int], text)
+  expect whole.arguments() == [callback, int] and whole.returned() == text
+  expect int.arguments().is_empty() and int.returned() == int
+}
+
+test "variables are listed once each, and owners keep them apart" {
+  hers = Variable { owner: :person, number: 0 }
+  its = Variable { owner: :library, number: 0 }
+  expect tuple([:variable(its), :variable(hers), :variable(its)]).variables() == [its, hers]
+}
