@@ -1,0 +1,136 @@
+// Unification finds replacements for variables that make two types the same.
+import ./lemmas { has_no_cycle, respects, solves }
+import ./replacing { Replacement, applied, apply, contains, occurs }
+import ./types { Type, Variable }
+
+// Two types are built differently, or a variable would have to stand for a type that contains it.
+pub type Conflict = clash(Type, Type) | cycle(Variable, Type)
+
+// The steps are in the order that they were found. If there's a conflict, they lead up to it.
+pub data Unification { steps: List<Replacement> = [], conflict: Conflict? = none }
+
+pub fn unify(left: Type, right: Type) -> Unification {
+  // Without a conflict, one type for each variable makes the two sides the same.
+  claim if result.conflict is none { solves(result.steps, left, right) }
+
+  // And no variable stands for a type that contains it.
+  claim if result.conflict is none { has_no_cycle(result.steps) }
+
+  // If anything could make them the same, there's no conflict, and no step is a needless guess.
+  claim every solution: List<Replacement> {
+    if solves(solution, left, right) { allows(result, solution) }
+  }
+
+  found = unify_types(left, right)
+  prove if found.conflict is none { has_no_cycle(found.steps) } by {
+    lemmas.rules_out_cycles(found.steps)
+  }
+
+  found
+}
+
+spec fn allows(found: Unification, solution: [Replacement]) -> Bool {
+  found.conflict is none and respects(solution, found.steps)
+}
+
+fn unify_types(left: Type, right: Type) -> Unification {
+  claim if result.conflict is none { solves(result.steps, left, right) }
+  claim every solution: List<Replacement> {
+    if solves(solution, left, right) { allows(result, solution) }
+  }
+
+  match (left, right) {
+    (:variable(first), :variable(second)) => if gives_way(first, second) {
+      replace_with(first, right)
+    } else {
+      replace_with(second, left)
+    }
+    (:variable(variable), _) => replace_with(variable, right)
+    (_, :variable(variable)) => replace_with(variable, left)
+    (:built(former, lefts), :built(other_former, rights)) => {
+      prove every steps: List<Replacement> {
+        solves(steps, left, right)
+          == (former == other_former
+            and lefts.size == rights.size
+            and solves_parts(steps, lefts, rights, lefts.size))
+      } by {
+        lemmas.applies_to_parts(former, lefts, steps)
+        lemmas.applies_to_parts(other_former, rights, steps)
+      }
+
+      if former != other_former or lefts.size != rights.size {
+        return Unification { conflict: :clash(left, right) }
+      }
+
+      unify_parts(lefts, rights)
+    }
+  }
+}
+
+spec fn solves_parts(solution: [Replacement], lefts: [Type], rights: [Type], count: Int) -> Bool {
+  require count <= lefts.size and count <= rights.size
+
+  every at in 0..count { solves(solution, lefts[at], rights[at]) }
+}
+
+// When two variables meet, the person's is kept, so hers are only replaced when they have to be.
+fn gives_way(first: Variable, second: Variable) -> Bool { Int(first.owner) > Int(second.owner) }
+
+fn replace_with(variable: Variable, value: Type) -> Unification {
+  claim if result.conflict is none { solves(result.steps, :variable(variable), value) }
+  claim every solution: List<Replacement> {
+    if solves(solution, :variable(variable), value) { allows(result, solution) }
+  }
+
+  if value == :variable(variable) { return Unification {} }
+  if contains(value, variable) {
+    prove every solution: List<Replacement> {
+      not solves(solution, :variable(variable), value)
+    } by {
+      lemmas.outweighs_its_variable(value, variable, solution)
+    }
+
+    return Unification { conflict: :cycle(variable, value) }
+  }
+
+  step = Replacement { variable, value }
+  proof lemmas.absent_changes_nothing(value, step)
+  Unification { steps: [step] }
+}
+
+// Each pair of parts is unified with the earlier pairs' replacements already made.
+fn unify_parts(lefts: [Type], rights: [Type]) -> Unification {
+  proved require lefts.size == rights.size
+  claim if result.conflict is none { solves_parts(result.steps, lefts, rights, lefts.size) }
+  claim every solution: List<Replacement> {
+    if solves_parts(solution, lefts, rights, lefts.size) { allows(result, solution) }
+  }
+
+  var steps = List<Replacement>()
+  for at, left in lefts {
+    invariant solves_parts(steps, lefts, rights, at)
+    invariant every solution: List<Replacement> {
+      if solves_parts(solution, lefts, rights, lefts.size) { respects(solution, steps) }
+    }
+
+    found = unify_types(apply(left, steps), apply(rights[at], steps))
+    prove every solution: List<Replacement> {
+      if solves_parts(solution, lefts, rights, lefts.size) { allows(found, solution) }
+    } by {
+      lemmas.respected_steps_change_nothing(left, steps, solution)
+      lemmas.respected_steps_change_nothing(rights[at], steps, solution)
+    }
+
+    prove every done in 0..=at {
+      if found.conflict is none { solves(steps + found.steps, lefts[done], rights[done]) }
+    } by {
+      lemmas.applies_in_turn(lefts[done], steps, found.steps)
+      lemmas.applies_in_turn(rights[done], steps, found.steps)
+    }
+
+    steps.extend(found.steps)
+    if found.conflict is some(conflict) { return Unification { steps, conflict } }
+  }
+
+  Unification { steps }
+}
