@@ -1,0 +1,61 @@
+import ./types { Variable, function, named, tuple }
+
+fn are_same(first: Str, second: Str) -> Bool { parse(first).type == parse(second).type }
+
+// Shows where the blame falls, and then the message.
+fn complaint(text: Str) -> Text {
+  _ = parse(text) catch e { return "{e.before}«{e.blamed}»{e.after} {e.message}" }
+  "none"
+}
+
+test "a list of pairs to a pair of lists" {
+  a = Type.variable(Variable { owner: :person, number: 2 })
+  int = named("Int")
+  expect parse("[(a, Int)] -> ([a], [Int])").type
+    == function([:built(:list, [tuple([a, int])])], tuple([
+      :built(:list, [a]),
+      :built(:list, [int]),
+    ]))
+}
+
+test "arrows group to the right" {
+  expect are_same("Int -> Text -> Bool", "Int -> (Text -> Bool)")
+  expect not are_same("Int -> Text -> Bool", "(Int -> Text) -> Bool")
+}
+
+test "other spellings mean the same" {
+  expect are_same("String → Option Double", "Text->Maybe Float")
+  expect are_same("List (Dict Str Integer)", "[Map Text Int]")
+  expect are_same("a :: b -> a", "\u{a0} x\t-> y ")
+}
+
+test "names don't matter, but which variables are the same does" {
+  expect are_same("a -> b -> a", "β -> item_2' -> β")
+  expect not are_same("a -> b -> a", "a -> b -> b")
+  expect parse("_ -> _").type.variables().size == 2
+}
+
+test "a mistake is pointed out" {
+  expect complaint("[a] ->") == "[a] ->«» A type is missing here, such as Int, [a] or _."
+  expect complaint("(α, β] → α") == "(α, β«]» → α Expected a closing ) here."
+  expect complaint("[a -> b") == "[a -> b«» Expected a closing ] here."
+  expect complaint("[a] [b]") == "[a] «[»b] Expected an arrow here, written ->."
+  expect complaint("a => b") == "a «=>» b An arrow is written ->."
+  expect complaint("a * b") == "a «*» b A pair is written (a, b)."
+  expect complaint("a -> 🙂") == "a -> «🙂» This isn't part of the notation."
+  expect complaint("a -> Maybe") == "a -> «Maybe» Maybe takes one type after it, as in (Maybe a)."
+  expect complaint("Int Int") == "«Int» Int Int takes no type after it. Is an arrow missing?"
+  expect complaint("a, b -> a") == "a«,» b -> a A pair needs round brackets, as in (a, b)."
+  expect complaint("a -> b)") == "a -> b«)» This bracket was never opened."
+  expect complaint("[a, b]").starts_with("[a«,» b] A list holds one type.")
+  expect complaint("list of pairs").starts_with("«list» of pairs A word in small letters")
+}
+
+test "the limit on length also limits nesting" {
+  expect complaint("Set {"[".repeat(31)}a{"]".repeat(31)}") == "none"
+  expect complaint("(".repeat(5000)).ends_with("A signature can have 64 names and signs.")
+}
+
+test "any text is read or refused, and none of it is lost" (text: Text) {
+  _ = parse(text) catch e { expect "{e.before}{e.blamed}{e.after}" == text }
+}

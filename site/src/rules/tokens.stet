@@ -1,0 +1,76 @@
+// Cuts a signature into words, and turns those into tokens in which variables have no names.
+import unicode
+
+// `start` counts bytes from the beginning of the signature.
+pub data Word { text: Text, start: Int }
+
+// A variable's number is the position of the first word that names it.
+pub type Token = variable(Int) | type_name(Text) | sign(Text)
+
+fn is_name_char(c: Char) -> Bool { unicode.is_word_char(c) or c is '_' | '\'' }
+
+// A word is a name, an arrow, or any other single character.
+fn first_word_size(text: Str) -> Int {
+  if text.starts_with("->") or text.starts_with("=>") or text.starts_with("::") { return 2 }
+
+  var size = 0
+  for c in text.chars {
+    if not is_name_char(c) {
+      return if size == 0 { c.utf8_size() } else { size }
+    }
+
+    size += c.utf8_size()
+  }
+
+  size
+}
+
+// A signature that's pasted from code begins with the function's name, which is left out.
+pub fn split(text: Str) -> List<Word> {
+  var words = List<Word>(), start = 0
+  while start < text.size {
+    word = text[start..start + first_word_size(text[start..])]
+    if not unicode.trim(word).is_empty() { words.push(Word { text: word, start }) }
+    start += word.size
+  }
+
+  if words.size > 2 and words[1].text is ":" | "::" { words.remove_range(0, 2) }
+  words
+}
+
+fn is_type_name(word: Str) -> Bool {
+  for first in word.chars { return unicode.is_upper(first) }
+  false
+}
+
+pub fn is_variable_name(word: Str) -> Bool {
+  for first in word.chars {
+    return is_name_char(first) and not first.is_digit() and not is_type_name(word) and word != "_"
+  }
+
+  false
+}
+
+fn token(word: Str, words: [Text]) -> Token {
+  if is_variable_name(word) and words.find(word) is some(first) { return :variable(first) }
+  if is_type_name(word) { return :type_name(word) }
+  :sign(if word == "→" { "->" } else { word })
+}
+
+pub fn of(words: [Text]) -> List<Token> { words.map(word => token(word, words)) }
+
+// Only the variables' names differ, and two of them are the same now just if they were before.
+pub spec fn is_renaming(before: [Text], after: [Text]) -> Bool {
+  before.size == after.size
+    and (every i in 0..before.size {
+      before[i] == after[i] or (is_variable_name(before[i]) and is_variable_name(after[i]))
+    })
+    and every i in 0..before.size {
+      every j in 0..before.size { (before[i] == before[j]) == (after[i] == after[j]) }
+    }
+}
+
+pub proof fn renaming_keeps_the_tokens(before: [Text], after: [Text]) {
+  require is_renaming(before, after)
+  claim of(before) == of(after)
+}
