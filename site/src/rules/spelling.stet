@@ -1,0 +1,93 @@
+// Writes types back in the notation.
+import ./signature { Signature }
+import ./types { Former, Type, Variable }
+
+const greek: List<Text> = ["α", "β", "γ", "δ", "ε", "ζ"]
+
+pub type Names = Map<Variable, Text>
+
+// Her variables keep the names that she gave them, and every blank is an underscore.
+pub fn names_as_typed(query: Signature) -> Names {
+  Map.of(query.type.variables(), variable => (variable, query.words[variable.number]))
+}
+
+// The library's variables are Greek letters, so that they can't be taken for hers.
+pub fn library_names(offered: Type) -> Names {
+  var names = Names()
+  for at, variable in offered.variables() { names[variable] = greek[at] }
+  names
+}
+
+// Names for both sides of a match, no two of which are alike.
+pub fn names_for_match(query: Signature, offered: Type) -> Names {
+  var names = names_as_typed(query)
+  blanks = query.type.variables().filter(variable => variable.owner == :blank)
+  if blanks.size > 1 {
+    for at, blank in blanks { names[blank] = unused("_{at + 1}", query.words) }
+  }
+
+  for variable, letter in library_names(offered) { names[variable] = unused(letter, query.words) }
+  names
+}
+
+fn unused(name: Str, taken: [Text]) -> Text {
+  if taken.has(name) { unused("{name}'", taken) } else { name }
+}
+
+// Where a type stands decides whether it needs brackets.
+pub type Place = free | before_arrow | after_name
+
+// A stretch of text that's drawn in one style.
+pub type Span = sign(Text) | type_name(Text) | variable(Variable)
+
+// How one level of a type is written: its own spans, and gaps for its parts.
+pub type Slot = span(Span) | part(Int, Place)
+
+pub fn slots(former: Former, part_count: Int, place: Place) -> List<Slot> {
+  match former {
+    :list => bracketed("[", [:part(0, :free)], "]")
+    :tuple => {
+      var inner = List<Slot>()
+      for at in 0..part_count {
+        if at > 0 { inner.push(:span(:sign(", "))) }
+        inner.push(:part(at, :free))
+      }
+
+      bracketed("(", inner, ")")
+    }
+    :function => {
+      inner: List<Slot> = [:part(0, :before_arrow), :span(:sign(" → ")), :part(1, :free)]
+      if place == :free { inner } else { bracketed("(", inner, ")") }
+    }
+    :named(name) => {
+      var inner: List<Slot> = [:span(:type_name(name))]
+      for at in 0..part_count { inner.extend([:span(:sign(" ")), :part(at, :after_name)]) }
+      if place == :after_name and part_count > 0 { bracketed("(", inner, ")") } else { inner }
+    }
+  }
+}
+
+fn bracketed(open: Str, inner: [Slot], close: Str) -> List<Slot> {
+  [Slot.span(:sign(open))] + inner + [Slot.span(:sign(close))]
+}
+
+pub fn spans(whole: Type, place: Place = :free) -> List<Span> {
+  match whole {
+    :variable(variable) => [:variable(variable)]
+    :built(former, parts) => slots(former, parts.size, place).flat_map(slot => match slot {
+      :part(at, inner_place) => spans(parts[at], place: inner_place)
+      :span(span) => [span]
+    })
+  }
+}
+
+pub fn Span.text(self, names: Names) -> Text {
+  match self {
+    :sign(text) | :type_name(text) => text
+    :variable(variable) => names[variable]
+  }
+}
+
+pub fn text(whole: Type, names: Names, place: Place = :free) -> Text {
+  spans(whole, place).map(span => span.text(names)).join("")
+}
