@@ -1,0 +1,112 @@
+// The ways that the person could hand her arguments to a function that takes them differently.
+import ./types { Type }
+
+// The number of orders grows very fast, and no function in the library takes more than four values.
+pub const max_values = 5
+
+// Each argument as the positions of the values in it. One that has several is a tuple.
+pub type Grouping = List<List<Int>>
+
+// She has the values grouped as `given`, and the function gets them as `passed`.
+pub data Arrangement {
+  values: List<Type>,
+  given: Grouping,
+  passed: Grouping,
+  returned: Type,
+  swaps_result: Bool = false,
+}
+
+// The type that a function needs in order to be called this way.
+pub fn Arrangement.wanted(self) -> Type {
+  arguments = @passed.map(group => types.tuple(group.map(at => @values[at])))
+  if @swaps_result and @returned is :built(:tuple, halves) {
+    return types.function(arguments, types.tuple(halves.reversed()))
+  }
+
+  types.function(arguments, @returned)
+}
+
+// How many pairs of values change places.
+pub fn Arrangement.crossings(self) -> Int {
+  order = @passed.flat_map(group => group)
+  var total = 0
+  for at, value in order { total += order[..at].count(earlier => earlier > value) }
+  total
+}
+
+pub fn Arrangement.regroups(self) -> Bool { @passed.any(group => not @given.has(group.sorted())) }
+
+// Every arrangement that's worth trying on `offered`, apart from the one that she wrote. A tuple is
+// only made or swapped where `offered` has one, or `a -> Text` would fit any number of arguments.
+pub fn all(query: Type, offered: Type) -> List<Arrangement> {
+  can_swap =
+    query.returned() is :built(:tuple, [_, _]) and offered.returned() is :built(:tuple, [_, _])
+  var found = List<Arrangement>()
+  for given_widths in width_choices(query.arguments()) {
+    values = unpacked(query.arguments(), given_widths)
+    in_order = List.filled_by(values.size, at => at)
+    given = grouped(in_order, given_widths)
+    for passed in groupings(in_order, offered) {
+      plain = Arrangement { values, given, passed, returned: query.returned() }
+      if passed != given { found.push(plain) }
+      if can_swap { found.push(Arrangement { ..plain, swaps_result: true }) }
+    }
+  }
+
+  found
+}
+
+// Each tuple among the arguments counts either as one value, or as all of its parts.
+fn width_choices(arguments: [Type]) -> List<List<Int>> {
+  var choices: List<List<Int>> = [[]]
+  for argument in arguments {
+    widths: List<Int> = if argument is :built(:tuple, parts) and parts.size > 1 {
+      [1, parts.size]
+    } else {
+      [1]
+    }
+
+    choices = choices.flat_map(earlier => widths.map(width => earlier + [width]))
+    choices.retain(choice => choice.sum() <= max_values)
+  }
+
+  choices
+}
+
+fn unpacked(arguments: [Type], widths: [Int]) -> List<Type> {
+  var values = List<Type>()
+  for at, argument in arguments {
+    if widths[at] > 1 and argument is :built(:tuple, parts) {
+      values.extend(parts)
+    } else {
+      values.push(argument)
+    }
+  }
+
+  values
+}
+
+fn groupings(positions: [Int], offered: Type) -> List<Grouping> {
+  all_orders = orders(positions)
+  width_choices(offered.arguments())
+    .flat_map(widths => all_orders.map(order => grouped(order, widths)))
+}
+
+// Values that are left when the widths run out are passed one at a time.
+fn grouped(order: [Int], widths: [Int]) -> Grouping {
+  var groups = Grouping(), start = 0
+  while start < order.size {
+    end = min(start + (widths.get(groups.size) else 1), order.size)
+    groups.push(order[start..end])
+    start = end
+  }
+
+  groups
+}
+
+fn orders(positions: [Int]) -> List<List<Int>> {
+  if positions.is_empty() { return [[]] }
+  positions.flat_map(
+    first => orders(positions.filter(other => other != first)).map(rest => [first] + rest)
+  )
+}
