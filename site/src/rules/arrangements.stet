@@ -47,7 +47,13 @@ pub fn all(query: Type, offered: Type) -> List<Arrangement> {
     in_order = List.filled_by(values.size, at => at)
     given = grouped(in_order, given_widths)
     for passed in groupings(in_order, offered) {
-      plain = Arrangement { values, given, passed, returned: query.returned() }
+      plain = Arrangement {
+        values: copy values,
+        given: copy given,
+        passed,
+        returned: query.returned(),
+      }
+
       if passed != given { found.push(plain) }
       if can_swap { found.push(Arrangement { ..plain, swaps_result: true }) }
     }

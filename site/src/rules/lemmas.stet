@@ -109,3 +109,8 @@ pub proof fn rules_out_cycles(steps: [Replacement]) {
     }
   }
 }
+
+pub proof fn unnamed_is_kept(variable: Variable, steps: [Replacement]) {
+  require every step in steps { step.variable != variable }
+  claim applied(:variable(variable), steps) == :variable(variable)
+}

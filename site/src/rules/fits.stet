@@ -1,0 +1,119 @@
+// Whether one function fits a signature, and what has to be adjusted so that it does.
+import ./arrangements { Arrangement }
+import ./lemmas { has_no_cycle, solves }
+import ./library { Entry }
+import ./replacing { Replacement, applied, apply }
+import ./types { Type, Variable }
+import ./unification { unify }
+
+pub table Adjustment | label: Str {
+  specialized        | "Variables filled in"
+  reordered          | "Arguments reordered"
+  regrouped          | "Tuple packed or opened"
+  swapped            | "Result swapped"
+  narrowed           | "Your type narrowed"
+}
+
+// The groups are in the order that they rank. A narrower function unifies with her signature, but
+// can't do all that she asked.
+pub type Group = exact | general | rearranged | narrower
+
+// `wanted` is her type, after the arrangement if there is one.
+pub type Fit {
+  pub readonly entry: Entry,
+  pub readonly arrangement: Arrangement?,
+  pub readonly wanted: Type,
+  pub readonly steps: List<Replacement>,
+  pub readonly adjustments: List<Adjustment>,
+}
+  // A variable stands for one type throughout a match, and never for a type that contains it.
+  claim solves(@steps, @wanted, @entry.type) and has_no_cycle(@steps)
+  // She's always told if one of her own variables had to be replaced.
+  claim @adjustments.has(:narrowed) or keeps_her_variables(@steps)
+
+spec fn keeps_her_variables(steps: [Replacement]) -> Bool {
+  every variable: Variable {
+    if variable.owner == :person { applied(:variable(variable), steps) == :variable(variable) }
+  }
+}
+
+// Finds the closest fit among all the arrangements.
+pub fn best(query: Type, entry: Entry) -> Fit? {
+  claim if result is some(fit) { fit.entry == entry }
+
+  // A function isn't missed if any replacements could make it fit as she wrote it.
+  claim every solution: List<Replacement> {
+    if solves(solution, query, entry.type) { result is not none }
+  }
+
+  var closest = attempt(query, entry, none)
+  if closest is some(fit) and fit.group() != :narrower { return closest }
+  for arrangement in arrangements.all(query, entry.type) {
+    fit = attempt(arrangement.wanted(), entry, arrangement) else continue
+    if closest is some(known) and known.rank() <= fit.rank() { continue }
+    closest = fit
+  }
+
+  closest
+}
+
+fn attempt(wanted: Type, entry: Entry, arrangement: read Arrangement?) -> Fit? {
+  claim if result is some(fit) { fit.entry == entry and fit.wanted == wanted }
+
+  found = unify(wanted, entry.type)
+  if found.conflict is not none { return none }
+
+  var adjustments = List<Adjustment>()
+  if specializes(found.steps, entry.type) { adjustments.push(:specialized) }
+  if arrangement is some(way) {
+    if way.crossings() > 0 { adjustments.push(:reordered) }
+    if way.regroups() { adjustments.push(:regrouped) }
+    if way.swaps_result { adjustments.push(:swapped) }
+  }
+
+  if found.steps.any(step => step.variable.owner == :person) {
+    adjustments.push(:narrowed)
+  } else {
+    prove every variable: Variable {
+      if variable.owner == :person {
+        applied(:variable(variable), found.steps) == :variable(variable)
+      }
+    } by {
+      lemmas.unnamed_is_kept(variable, found.steps)
+    }
+  }
+
+  Fit { entry, arrangement, wanted, steps: found.steps, adjustments }
+}
+
+// Giving each variable a different variable only renames them. Anything else specializes the type.
+fn specializes(steps: [Replacement], offered: Type) -> Bool {
+  values = offered.variables().map(variable => apply(:variable(variable), steps))
+  values.any(value => value is :built(_, _) or values.count(other => other == value) > 1)
+}
+
+pub fn Fit.group(self) -> Group {
+  if @adjustments.has(:narrowed) { return :narrower }
+  if @adjustments.any(adjustment => adjustment != :specialized) { return :rearranged }
+  if @adjustments.is_empty() { :exact } else { :general }
+}
+
+// What each variable stands for in the end, with the function's first.
+pub fn Fit.replacements(self) -> List<Replacement> {
+  (@entry.type.variables() + @wanted.variables().sorted_by(variable => variable.number))
+    .map(variable => Replacement { variable, value: apply(:variable(variable), @steps) })
+    .filter(replacement => replacement.value != :variable(replacement.variable))
+}
+
+// Lower is better. Within a group, fewer adjustments win, then smaller replacements, and then less
+// movement.
+pub fn Fit.rank(self) -> (Int, Int, Int, Int) {
+  replaced_size = @replacements().sum(replacement => replacement.value.nested().size)
+  (Int(@group()), @adjustments.size, replaced_size, @movement())
+}
+
+// Swapping the result takes another call, so it counts for more than exchanging two arguments.
+fn Fit.movement(self) -> Int {
+  way = @arrangement else return 0
+  way.crossings() + (if way.swaps_result { 2 } else { 0 })
+}

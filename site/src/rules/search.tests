@@ -1,0 +1,78 @@
+import ./library
+import ./samples { Outer }
+import ./signature
+import ./spelling
+
+// Each result on a line, as its group, its name, its adjustments and its replacements.
+fn results(typed: Str) -> List<Text> {
+  query = signature.parse(typed)
+  search(query.type, library.entries).map(fit => {
+    names = spelling.names_for_match(query, fit.entry.type)
+    replacements =
+      fit.replacements().map(each => "{names[each.variable]} = {spelling.text(each.value, names)}")
+    adjustments = fit.adjustments.map(adjustment => adjustment.name)
+    "{fit.group().name} {fit.entry.full_name()} ({adjustments.join(" ")}) {replacements.join(", ")}".trim()
+  })
+}
+
+fn result_for(typed: Str, name: Str) -> Text {
+  results(typed).first_where(line => line.contains(" {name} ")) else "no fit"
+}
+
+test "a list of pairs to a pair of lists" {
+  expect results("[(Text, Float)] -> ([Text], [Float])") == [
+    "exact Plot.barAxes ()",
+    "general List.unzip (specialized) α = Text, β = Float",
+    "rearranged Stats.scoresAndLabels (specialized swapped) α = Text",
+  ]
+  expect results("[(b, a)] -> ([b], [a])") == [
+    "exact List.unzip () α = b, β = a",
+    "narrower Plot.barAxes (narrowed) b = Text, a = Float",
+    "narrower Stats.scoresAndLabels (swapped narrowed) α = b, a = Float",
+  ]
+}
+
+test "merging two variables isn't exact" {
+  expect result_for("(x, x) -> x", "Pair.first") == "general Pair.first (specialized) α = x, β = x"
+  expect result_for("x -> y", "Function.identity")
+    == "narrower Function.identity (narrowed) α = y, x = y"
+}
+
+test "a variable is one type, and doesn't contain itself" {
+  expect result_for("[Int] -> [Text]", "List.reverse") == "no fit"
+  expect result_for("a -> [a]", "Function.identity") == "no fit"
+  expect result_for("[a] -> [a]", "List.flatten") == "no fit"
+}
+
+test "her a isn't the library's a" {
+  expect result_for("[a] -> [[a]]", "List.singleton")
+    == "general List.singleton (specialized) α = [a]"
+}
+
+test "each rearrangement is found" {
+  expect result_for("[a] -> (a -> b) -> [b]", "List.map")
+    == "rearranged List.map (reordered) α = a, β = b"
+  expect result_for("([a], [b]) -> [(a, b)]", "List.zip")
+    == "rearranged List.zip (regrouped) α = a, β = b"
+  expect result_for("Matrix a -> Int -> Int -> Maybe a", "Matrix.at")
+    == "rearranged Matrix.at (reordered regrouped) α = a"
+  expect result_for("a -> b -> (b, a)", "Pair.make")
+    == "rearranged Pair.make (reordered) α = b, β = a"
+}
+
+test "rearranging is preferred to narrowing" {
+  expect result_for("(a, b) -> a", "Pair.second")
+    == "rearranged Pair.second (reordered) α = b, β = a"
+}
+
+test "filling in a blank is no adjustment" {
+  expect result_for("[Paper] -> _", "Paper.hIndex") == "exact Paper.hIndex () _ = Int"
+  expect result_for("_ -> _", "Number.round") == "exact Number.round () _1 = Float, _2 = Int"
+}
+
+test "within a group, the smaller replacement wins" {
+  expect results("Matrix Int -> Matrix Int") == [
+    "general Matrix.transpose (specialized) α = Int",
+    "general Function.identity (specialized) α = Matrix Int",
+  ]
+}
