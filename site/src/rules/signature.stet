@@ -24,3 +24,18 @@ pub fn parse(text: Str, owner: Owner = :person) -> Signature fails Mistake {
 
   Signature { type: whole, words }
 }
+
+fn words_in(text: Str) -> List<Text> { tokens.split(text).map(word => word.text) }
+
+fn type_in(text: Str) -> Type? {
+  parsed = parse(text) catch _ { return none }
+  parsed.type
+}
+
+// A search is given only the type, so renaming can't change its results or their order.
+pub proof fn renaming_keeps_the_type(before: Str, after: Str) {
+  require tokens.is_renaming(words_in(before), words_in(after))
+  claim type_in(before) == type_in(after)
+
+  tokens.renaming_keeps_the_tokens(words_in(before), words_in(after))
+}
