@@ -1,5 +1,4 @@
 import ./library
-import ./samples { Outer }
 import ./signature
 import ./spelling
 

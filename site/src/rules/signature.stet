@@ -25,10 +25,18 @@ pub fn parse(text: Str, owner: Owner = :person) -> Signature fails Mistake {
   Signature { type: whole, words }
 }
 
+pub type Reading = blank | mistaken(Mistake) | understood(Signature)
+
+pub fn reading_of(text: Str) -> Reading {
+  if tokens.split(text).is_empty() { return :blank }
+  parsed = parse(text) catch mistake { return :mistaken(mistake) }
+  :understood(parsed)
+}
+
 fn words_in(text: Str) -> List<Text> { tokens.split(text).map(word => word.text) }
 
 fn type_in(text: Str) -> Type? {
-  parsed = parse(text) catch _ { return none }
+  :understood(parsed) = reading_of(text) else return none
   parsed.type
 }
 

@@ -26,3 +26,6 @@ pub table Known | title: Str | part_count: Int | one: Str                | many:
 pub fn find(name: Str) -> Known? {
   Known.all.first_where(known => known.title == name or known.also.words().list().has(name))
 }
+
+// The type with a variable for each part, as in "Map a b".
+pub fn Known.usage(self) -> Text { "{@title}{" a b"[..2 * @part_count]}" }

@@ -1,0 +1,28 @@
+article {
+  display: grid;
+  grid-template-columns: minmax(0, 1fr);
+  gap: 0.35rem;
+  padding: 0.8rem 1rem;
+  border: 1px solid var(--border);
+  border-inline-start: 4px solid var(--tone);
+  border-radius: 0.5rem;
+  background: var(--sheet);
+}
+
+header { display: flex; flex-wrap: wrap; align-items: center; gap: 0.3rem }
+h3 { margin: 0 auto 0 0; padding-inline-end: 0.5rem; font: 700 1.05rem var(--font-sans) }
+h3 span { color: var(--muted-foreground); font-weight: 400 }
+p { margin: 0 }
+.offered { font-size: 1.05rem }
+.summary { color: var(--muted-foreground) }
+
+.adjustment {
+  padding: 0.05rem 0.55rem;
+  border-radius: 1rem;
+  background: color-mix(in srgb, var(--tone) 11%, transparent);
+  color: var(--tone);
+  font-size: 0.76rem;
+}
+
+.replacements { display: flex; flex-wrap: wrap; gap: 0.35rem; margin: 0.15rem 0 0; padding: 0; list-style: none }
+.replacements li { margin: 0; padding: 0.1rem 0.55rem; border: 1px solid var(--border); border-radius: 0.35rem; background: var(--paper); font-size: 0.875rem }

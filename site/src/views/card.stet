@@ -1,0 +1,26 @@
+// One function that fits, with the replacements that make it so.
+import ../rules/fits { Fit }
+import ../rules/signature { Signature }
+import ../rules/spelling
+import ./type_text { ReplacementText, TypeText }
+
+pub view Card(query: Signature, fit: Fit) {
+  names = spelling.names_for_match(query, fit.entry.type)
+  replacements = fit.replacements()
+
+  <article class="group-{fit.group().name}">
+    <header>
+      <h3><span>"{fit.entry.module}."</span>{fit.entry.name}</h3>
+      for adjustment in fit.adjustments { <span class="adjustment">{adjustment.label}</span> }
+    </header>
+    <p class="offered"><TypeText whole={fit.entry.type} names={names}/></p>
+    <p class="summary">{fit.entry.summary}</p>
+    if not replacements.is_empty() {
+      <ul class="replacements" aria-label="Replacements">
+        for at, replacement in replacements key at {
+          <li><ReplacementText replacement={replacement} names={names}/></li>
+        }
+      </ul>
+    }
+  </article>
+}

@@ -1,0 +1,32 @@
+// The functions that fit, under a heading for each group.
+import ../rules/fits { Fit, Group }
+import ../rules/signature { Signature }
+import ./card { Card }
+
+table title(group: Group) -> Str {
+  :exact      => "Exact"
+  :general    => "More general"
+  :rearranged => "Rearranged"
+  :narrower   => "Narrower"
+}
+
+table meaning(group: Group) -> Str {
+  :exact      => "Your type, give or take the variables' names."
+  :general    => "These work for your types, and for others too."
+  :rearranged => "The same values, in another order or other tuples."
+  :narrower   => "These do only a special case of what you asked."
+}
+
+// The fits are drawn in the order that they're given, which is the order that's proved.
+pub view Results(query: Signature, shown: [Fit]) {
+  for at, fit in shown key fit.entry.full_name() {
+    group = fit.group()
+    if at == 0 or shown[at - 1].group() != group {
+      <hgroup class="group-{group.name}">
+        <h2>"{title(group)} " <span>"{shown.count(other => other.group() == group)}"</span></h2>
+        <p>{meaning(group)}</p>
+      </hgroup>
+    }
+    <Card query={query} fit={fit}/>
+  }
+}

@@ -1,0 +1,59 @@
+// The field that she types in, and what the page makes of it.
+import icons { Icon }
+import ../rules/english
+import ../rules/signature { Mistake, Reading }
+
+const examples: List<(Text, Text)> = [
+  ("a list of pairs to a pair of lists", "[(a, b)] -> ([a], [b])"),
+  ("smooth a series", "Int -> [Float] -> [Float]"),
+  ("a fold, in the wrong order", "[item] -> total -> (total -> item -> total) -> total"),
+  ("one cell of a matrix", "Matrix a -> Int -> Int -> Maybe a"),
+  ("anything from a graph", "Graph Paper -> _"),
+]
+
+pub view SearchBox(edit text: Text, reading: Reading) {
+  <search>
+    <div class="field">
+      <Icon name={icons.search}/>
+      <input
+        id="signature"
+        aria-label="Type signature"
+        aria-describedby="reading"
+        aria-invalid={reading is :mistaken(_)}
+        placeholder="what it takes -> what it returns"
+        autocomplete="off"
+        autocapitalize="none"
+        spellcheck="false"
+        value={edit @text}
+      />
+      if not @text.is_empty() {
+        <button
+          class="ghost icon"
+          aria-label="Clear the signature"
+          on.click={
+            @text = ""
+            Window.focus("signature")
+          }
+        >
+          <Icon name={icons.x}/>
+        </button>
+      }
+    </div>
+    <p id="reading">
+      match reading {
+        :blank => "Type what the function takes, an arrow, and what it returns."
+        :mistaken(mistake) => <Complaint mistake={mistake}/>
+        :understood(query) => "{english.reading(query)}"
+      }
+    </p>
+    <nav aria-label="Examples">
+      <span>"Try"</span>
+      for (label, example) in examples key label { <a href="/?q={example}">{label}</a> }
+    </nav>
+  </search>
+}
+
+view Complaint(mistake: Mistake) {
+  <code>{mistake.before}<mark>{mistake.blamed}</mark>{mistake.after}</code>
+  <strong>" {mistake.message}"</strong>
+}
