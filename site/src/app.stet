@@ -1,14 +1,13 @@
-import ./rules/library
-import ./rules/search { search }
 import ./rules/signature
+import ./views/matches { Matches }
 import ./views/notation { Notation }
-import ./views/results { Results }
 import ./views/search_box { SearchBox }
 
 // This has one result in each group, so the first screen shows what the page does.
 const opening_query = "[(Text, Float)] -> ([Text], [Float])"
 
-view Page(edit q: Text = opening_query) at "/" {
+// The address holds the signature, the ticked facets and whether narrower functions show.
+view Page(edit q: Text = opening_query, edit only: Text = "", edit narrower: Bool = false) at "/" {
   live reading = signature.reading_of(@q)
 
   <div>
@@ -22,7 +21,7 @@ view Page(edit q: Text = opening_query) at "/" {
     <main>
       <div class="stack">
         if @reading is :understood(query) {
-          <Results query={query} shown={search(query.type, library.entries)}/>
+          <Matches query={query} ticks={edit @only} shows_narrower={edit @narrower}/>
         }
       </div>
       <Notation/>

@@ -55,3 +55,56 @@ test "clearing the field leaves it empty and focused" {
   expect tab.value("Type signature") == "" and tab.is_focused("Type signature")
   expect tab.count(css("article")) == 0
 }
+
+test "facets count and narrow the results" {
+  tab = open_tab("/")
+  tab.type("Type signature", "Int -> [Float] -> [Float]")
+  expect tab.texts(css("article h3")) == [
+    "List.take", "List.drop", "Stats.movingAverage", "Pair.second", "Function.always", "Pair.first",
+  ]
+  expect tab.texts(css("#by-module label")) == ["List 2", "Pair 2", "Function 1", "Stats 1"]
+  expect tab.texts(css("#by-adjustment label"))
+    == ["Variables filled in 5", "Arguments reordered 3", "Tuple packed or opened 2"]
+
+  tab.click("Arguments reordered 3")
+  expect tab.texts(css("#by-module label")) == ["List 0", "Pair 1", "Function 1", "Stats 1"]
+  tab.click("Pair 1")
+  tab.click("Stats 1")
+  tab.reload()
+  expect tab.texts(css("article h3")) == ["Stats.movingAverage", "Pair.first"]
+  expect tab.texts(css("hgroup h2")) == ["Rearranged 2"]
+  expect tab.texts(css("#by-adjustment label"))
+    == ["Variables filled in 2", "Arguments reordered 2", "Tuple packed or opened 2"]
+  expect tab.texts(css(".facets p")) == ["6 of 235 functions fit, and the filters hide 4"]
+
+  tab.click("Pair 1")
+  expect tab.texts(css("article h3")) == ["Stats.movingAverage"]
+}
+
+test "a tick that's left from another search is plain to see, and can be cleared" {
+  tab = open_tab("/")
+  tab.click("None 1")
+  expect tab.texts(css("article h3")) == ["Plot.barAxes"]
+  tab.type("Type signature", "[Int] -> Bool")
+  expect tab.is_checked("None 0") and tab.is_visible("The filters hide everything that fits.")
+  tab.click("Clear the filters")
+  expect tab.texts(css("article h3")) == ["List.isEmpty"]
+  expect tab.texts(css(".facets p")) == ["1 of 235 functions fits"]
+}
+
+test "an address with a filter that doesn't exist hides nothing" {
+  tab = open_tab("/?only=Nonsense")
+  expect tab.count(css("article")) == 3
+}
+
+test "narrower functions show only when she asks" {
+  tab = open_tab("/")
+  tab.click("a list of pairs to a pair of lists")
+  expect tab.texts(css("hgroup h2")) == ["Exact 1"]
+  expect tab.texts(css("p.narrower"))[0].starts_with("2 functions fit only if")
+  tab.click("Show narrower functions")
+  expect tab.texts(css("hgroup h2")) == ["Exact 1", "Narrower 2"]
+  expect tab.texts(css(".group-narrower .replacements li"))[..2] == ["a = Text", "b = Float"]
+  tab.click("Hide narrower functions")
+  expect tab.texts(css("hgroup h2")) == ["Exact 1"]
+}

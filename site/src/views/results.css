@@ -1,5 +1,5 @@
 hgroup { display: flex; flex-flow: row wrap; align-items: baseline; gap: 0 0.8rem }
 hgroup:not(:first-child) { margin-top: 0.9rem }
-h2 { margin: 0; color: var(--tone); font-size: 1.35rem }
+h2 { margin: 0; color: var(--tone); font: 700 1.4rem var(--font-heading) }
 h2 span { margin-inline-start: 0.15rem; font-weight: 400 }
 p { margin: 0; color: var(--muted-foreground); font-size: 0.875rem }

@@ -1,0 +1,66 @@
+// Everything that's found for one signature, beside the facets that narrow it.
+import ../rules/facets { Choice, Facet, Option }
+import ../rules/library
+import ../rules/search { search }
+import ../rules/signature { Signature }
+import ./results { Results }
+
+pub view Matches(query: Signature, edit ticks: Text, edit shows_narrower: Bool) {
+  live unified = search(query.type, library.entries)
+  live found = if @shows_narrower { @unified } else { facets.without_narrower(@unified) }
+  live filters = facets.from_words(@ticks)
+  live shown = @filters.keep(@found)
+  live narrower_count = @unified.count(fit => fit.group() == :narrower)
+
+  <div class="matches">
+    <div class="facets" tabindex="-1">
+      <p role="status">
+        <b>"{@found.size}"</b>" of {library.entries.size} functions "
+        if @found.size == 1 { "fits" } else { "fit" }
+        if @shown.size < @found.size { ", and the filters hide {@found.size - @shown.size}" }
+      </p>
+      for facet in Facet.all {
+        <FacetList
+          facet={facet}
+          options={@filters.options(facet, @found)}
+          on.toggle={@ticks = @filters.words_after_toggling(value)}
+        />
+      }
+      if not @filters.ticked.is_empty() {
+        <button class="small" on.click={@ticks = ""}>"Clear the filters"</button>
+      }
+    </div>
+    <div class="results">
+      if @found.is_empty() {
+        <p class="nothing">"Nothing in the library fits this type."</p>
+      } else if @shown.is_empty() {
+        <p class="nothing">"The filters hide everything that fits."</p>
+      }
+      <Results query={query} shown={@shown}/>
+      if @narrower_count > 0 {
+        <p class="narrower">
+          "{@narrower_count.with_noun("function fits", "functions fit")} only if your own variables are replaced. "
+          <button class="link" on.click={@shows_narrower = not @shows_narrower}>
+            if @shows_narrower { "Hide narrower functions" } else { "Show narrower functions" }
+          </button>
+        </p>
+      }
+    </div>
+  </div>
+}
+
+view FacetList(facet: Facet, options: [Option], on.toggle: Choice) {
+  if options.is_empty() { return }
+  <fieldset id="by-{facet.name}">
+    <legend class="eyebrow">{facet.title}</legend>
+    <div>
+      for option in options key option.choice.label() {
+        <label class.muted={option.count == 0}>
+          <input type="checkbox" checked={option.is_ticked} on.change={on.toggle(option.choice)}/>
+          "{option.choice.label()} "
+          <span>"{option.count}"</span>
+        </label>
+      }
+    </div>
+  </fieldset>
+}
