@@ -1,3 +1,4 @@
+import widgets/toasts
 import ./rules/signature
 import ./views/matches { Matches }
 import ./views/notation { Notation }
@@ -26,5 +27,6 @@ view Page(edit q: Text = opening_query, edit only: Text = "", edit narrower: Boo
       </div>
       <Notation/>
     </main>
+    <toasts.ToastList/>
   </div>
 }

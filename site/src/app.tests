@@ -108,3 +108,22 @@ test "narrower functions show only when she asks" {
   tab.click("Hide narrower functions")
   expect tab.texts(css("hgroup h2")) == ["Exact 1"]
 }
+
+test "the wires and the line of code send each value to its place" {
+  tab = open_tab("/")
+  tab.click("one cell of a matrix")
+  expect tab.texts(css("article h3")) == ["Matrix.at"]
+  expect tab.texts(css(".box")) == ["Matrix a", "Int", "Int", "Int", "Int", "Matrix a"]
+  expect tab.texts(css(".boxes:last-child .tuple .box")) == ["Int", "Int"]
+  expect tab.attribute(css("figure path:nth-child(1)"), "d") == "M 50 0 C 50 28, 250 12, 250 40"
+  expect tab.attribute(css("figure path:nth-child(2)"), "d") == "M 150 0 C 150 28, 50 12, 50 40"
+  tab.click("Copy the call of Matrix.at")
+  expect tab.copied() == "wanted matrix n m = Matrix.at (n, m) matrix"
+  expect tab.is_visible("Copied.")
+}
+
+test "a swapped result is drawn from what's returned to what she wants" {
+  tab = open_tab("/")
+  expect tab.texts(css("figure .eyebrow")) == ["It returns", "You want"]
+  expect tab.texts(css(".box")) == ["[Float]", "[Text]", "[Text]", "[Float]"]
+}

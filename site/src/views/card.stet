@@ -3,6 +3,7 @@ import ../rules/fits { Fit }
 import ../rules/signature { Signature }
 import ../rules/spelling
 import ./type_text { ReplacementText, TypeText }
+import ./wiring { Rearrangement }
 
 pub view Card(query: Signature, fit: Fit) {
   names = spelling.names_for_match(query, fit.entry.type)
@@ -21,6 +22,9 @@ pub view Card(query: Signature, fit: Fit) {
           <li><ReplacementText replacement={replacement} names={names}/></li>
         }
       </ul>
+    }
+    if fit.arrangement is some(way) {
+      <Rearrangement function_name={fit.entry.full_name()} way={way} names={names}/>
     }
   </article>
 }

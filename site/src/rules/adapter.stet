@@ -1,0 +1,42 @@
+// Writes the line of code that turns a rearranged function into the one that she asked for.
+import ./arrangements { Arrangement, Grouping }
+import ./types { Type }
+import ./vocabulary
+
+pub fn definition(function_name: Str, way: Arrangement) -> Text {
+  names = value_names(way.values)
+  call = "{function_name}{written(way.passed, names)}"
+  "wanted{written(way.given, names)} = {if way.swaps_result { "Pair.swap ({call})" } else { call }}"
+}
+
+fn written(grouping: Grouping, names: [Text]) -> Text {
+  var text = ""
+  for group in grouping {
+    inner = group.map(at => names[at]).join(", ")
+    text.add(if group.size == 1 { " {inner}" } else { " ({inner})" })
+  }
+
+  text
+}
+
+// A different name for each value, which suits its type where one is left.
+pub fn value_names(values: [Type]) -> List<Text> {
+  var names = List<Text>()
+  for at, value in values {
+    names.push(usual_names(value).first_where(name => not names.has(name)) else "value{at + 1}")
+  }
+
+  names
+}
+
+fn usual_names(value: Type) -> List<Text> {
+  match value {
+    :built(:function, _) => ["f", "g", "h"]
+    :built(:list, _) => ["xs", "ys", "zs"]
+    :built(:named("Int"), _) => ["n", "m", "k"]
+    :built(:named(name), _) if name != "Float" and vocabulary.find(name) is not none => [
+      name.lower_ascii(), "other",
+    ]
+    else => ["x", "y", "z"]
+  }
+}
