@@ -127,3 +127,43 @@ test "a swapped result is drawn from what's returned to what she wants" {
   expect tab.texts(css("figure .eyebrow")) == ["It returns", "You want"]
   expect tab.texts(css(".box")) == ["[Float]", "[Text]", "[Text]", "[Float]"]
 }
+
+test "the steps of a match are shown, and Escape closes them" {
+  tab = open_tab("/")
+  tab.click("Show the steps for List.unzip")
+  expect tab.is_visible("List.unzip fits, and is more general")
+  expect tab.texts(css(".move"))
+    == ["Replace every α with Text.", "Replace every β with Float.", "The two types are the same."]
+  expect tab.texts(css(".focus code")) == ["Text", "α", "Float", "β"]
+  tab.press("escape")
+  expect tab.count(css("dialog")) == 0
+
+  tab.click("Show the steps for Stats.scoresAndLabels")
+  expect tab.texts(css("dialog .rearranged code")) == ["[(Text, Float)] → ([Float], [Text])"]
+  expect tab.texts(css(".move")) == ["Replace every α with Text.", "The two types are the same."]
+}
+
+test "she can ask why a function doesn't fit" {
+  tab = open_tab("/")
+  tab.type("Type signature", "a -> [a]")
+  tab.type(css("#why-not"), "function.IDENT")
+  tab.press("enter")
+  expect tab.is_visible("Function.identity doesn't fit")
+  expect tab.texts(css(".move"))
+    == ["Replace every α with a.", "a would have to be [a], and no type can contain itself."]
+  tab.click("Close")
+
+  tab.type("Type signature", "[Int] -> [Text]")
+  tab.type(css("#why-not"), "reverse")
+  tab.press("enter")
+  expect tab.texts(css(".move"))
+    == ["Replace every α with Int.", "No replacement can make Text the same as Int."]
+}
+
+test "asking about a name that doesn't exist opens nothing" {
+  tab = open_tab("/")
+  tab.type(css("#why-not"), "frobnicate")
+  expect tab.is_visible("No function has that name.")
+  tab.press("enter")
+  expect tab.count(css("dialog")) == 0
+}

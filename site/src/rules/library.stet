@@ -36,3 +36,10 @@ fn read_entry(module: Str, line: Str) -> Entry? {
 pub fn find(full_name: Str) -> Entry? {
   entries.first_where(entry => entry.full_name() == full_name)
 }
+
+// The shortest names come first, so one that's typed in full isn't pushed out by longer ones.
+pub fn named_like(typed: Str) -> List<Entry> {
+  entries
+    .filter(entry => entry.full_name().lower_ascii().contains(typed.trim().lower_ascii()))
+    .sorted_by(entry => entry.name.size)
+}

@@ -26,3 +26,6 @@ p { margin: 0 }
 
 .replacements { display: flex; flex-wrap: wrap; gap: 0.35rem; margin: 0.15rem 0 0; padding: 0; list-style: none }
 .replacements li { margin: 0; padding: 0.1rem 0.55rem; border: 1px solid var(--border); border-radius: 0.35rem; background: var(--paper); font-size: 0.875rem }
+
+footer { display: flex; flex-wrap: wrap; align-items: center; gap: 0.35rem 1rem }
+footer button { margin-inline-start: auto; font-size: 0.85rem }

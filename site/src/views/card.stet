@@ -5,7 +5,7 @@ import ../rules/spelling
 import ./type_text { ReplacementText, TypeText }
 import ./wiring { Rearrangement }
 
-pub view Card(query: Signature, fit: Fit) {
+pub view Card(query: Signature, fit: Fit, on.explain) {
   names = spelling.names_for_match(query, fit.entry.type)
   replacements = fit.replacements()
 
@@ -16,13 +16,22 @@ pub view Card(query: Signature, fit: Fit) {
     </header>
     <p class="offered"><TypeText whole={fit.entry.type} names={names}/></p>
     <p class="summary">{fit.entry.summary}</p>
-    if not replacements.is_empty() {
-      <ul class="replacements" aria-label="Replacements">
-        for at, replacement in replacements key at {
-          <li><ReplacementText replacement={replacement} names={names}/></li>
-        }
-      </ul>
-    }
+    <footer>
+      if not replacements.is_empty() {
+        <ul class="replacements" aria-label="Replacements">
+          for at, replacement in replacements key at {
+            <li><ReplacementText replacement={replacement} names={names}/></li>
+          }
+        </ul>
+      }
+      <button
+        class="link"
+        aria-label="Show the steps for {fit.entry.full_name()}"
+        on.click={on.explain()}
+      >
+        "Show the steps"
+      </button>
+    </footer>
     if fit.arrangement is some(way) {
       <Rearrangement function_name={fit.entry.full_name()} way={way} names={names}/>
     }

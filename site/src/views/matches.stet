@@ -1,11 +1,14 @@
 // Everything that's found for one signature, beside the facets that narrow it.
 import ../rules/facets { Choice, Facet, Option }
-import ../rules/library
+import ../rules/library { Entry }
 import ../rules/search { search }
 import ../rules/signature { Signature }
 import ./results { Results }
+import ./why_not { WhyNot }
+import ./working { Working }
 
 pub view Matches(query: Signature, edit ticks: Text, edit shows_narrower: Bool) {
+  var explained: Entry? = none
   live unified = search(query.type, library.entries)
   live found = if @shows_narrower { @unified } else { facets.without_narrower(@unified) }
   live filters = facets.from_words(@ticks)
@@ -36,7 +39,7 @@ pub view Matches(query: Signature, edit ticks: Text, edit shows_narrower: Bool) 
       } else if @shown.is_empty() {
         <p class="nothing">"The filters hide everything that fits."</p>
       }
-      <Results query={query} shown={@shown}/>
+      <Results query={query} shown={@shown} on.explain={@explained = value}/>
       if @narrower_count > 0 {
         <p class="narrower">
           "{@narrower_count.with_noun("function fits", "functions fit")} only if your own variables are replaced. "
@@ -45,8 +48,12 @@ pub view Matches(query: Signature, edit ticks: Text, edit shows_narrower: Bool) 
           </button>
         </p>
       }
+      <WhyNot on.pick={@explained = value}/>
     </div>
   </div>
+  if @explained is some(entry) {
+    <Working query={query} entry={entry} on.close={@explained = none}/>
+  }
 }
 
 view FacetList(facet: Facet, options: [Option], on.toggle: Choice) {

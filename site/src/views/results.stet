@@ -1,5 +1,6 @@
 // The functions that fit, under a heading for each group.
 import ../rules/fits { Fit, Group }
+import ../rules/library { Entry }
 import ../rules/signature { Signature }
 import ./card { Card }
 
@@ -18,7 +19,7 @@ table meaning(group: Group) -> Str {
 }
 
 // The fits are drawn in the order that they're given, which is the order that's proved.
-pub view Results(query: Signature, shown: [Fit]) {
+pub view Results(query: Signature, shown: [Fit], on.explain: Entry) {
   for at, fit in shown key fit.entry.full_name() {
     group = fit.group()
     if at == 0 or shown[at - 1].group() != group {
@@ -27,6 +28,6 @@ pub view Results(query: Signature, shown: [Fit]) {
         <p>{meaning(group)}</p>
       </hgroup>
     }
-    <Card query={query} fit={fit}/>
+    <Card query={query} fit={fit} on.explain={on.explain(fit.entry)}/>
   }
 }

@@ -1,0 +1,79 @@
+// A dialog that goes through a unification step by step, whether or not it succeeds.
+import icons { Icon }
+import widgets/dialog
+import ../rules/fits { Group }
+import ../rules/library { Entry }
+import ../rules/signature { Signature }
+import ../rules/spelling { Names }
+import ../rules/stages { Move, Stage }
+import ./type_text { Spans, TypeText }
+
+table verdict(group: Group?) -> Str {
+  some(:exact)      => "fits exactly"
+  some(:general)    => "fits, and is more general"
+  some(:rearranged) => "fits, once rearranged"
+  some(:narrower)   => "fits only a special case"
+  none              => "doesn't fit"
+}
+
+pub view Working(query: Signature, entry: Entry, on.close) {
+  fit = fits.best(query.type, entry)
+  names = spelling.names_for_match(query, entry.type)
+  wanted = fit?.wanted else query.type
+
+  <dialog.Dialog class="working" aria-labelledby="verdict" on.close={on.close()}>
+    <header>
+      <h2 id="verdict">"{entry.full_name()} {verdict(fit?.group())}"</h2>
+      <button class="ghost icon" aria-label="Close" on.click={on.close()}>
+        <Icon name={icons.x}/>
+      </button>
+    </header>
+    if wanted != query.type {
+      <p class="rearranged">
+        "Your type is first rearranged to " <TypeText whole={wanted} names={names}/>
+      </p>
+    }
+    <ol>
+      for at, stage in stages.replay(wanted, entry.type) key at {
+        <li class.stop={stage.move is :stop(_)} class.finish={stage.move is :finish}>
+          <LinedUp stage={stage} names={names}/>
+          <p class="move"><MoveText move={stage.move} names={names}/></p>
+        </li>
+      }
+    </ol>
+  </dialog.Dialog>
+}
+
+view LinedUp(stage: Stage, names: Names) {
+  focus = stage.focus()
+
+  <div class="lined-up">
+    <div class="column eyebrow"><span>"Yours"</span><span>"Library"</span></div>
+    for at, column in stage.columns key at {
+      <div class="column" class.differs={column.differs()} class.focus={focus == at}>
+        <Spans spans={column.wanted} names={names}/>
+        <Spans spans={column.offered} names={names}/>
+      </div>
+    }
+  </div>
+}
+
+view MoveText(move: Move, names: Names) {
+  match move {
+    :replace(step) => {
+      "Replace every " <TypeText whole={:variable(step.variable)} names={names}/>
+      " with " <TypeText whole={step.value} names={names}/> "."
+    }
+    :stop(:clash(wanted, offered)) => {
+      "No replacement can make " <TypeText whole={wanted} names={names}/>
+      " the same as " <TypeText whole={offered} names={names}/> "."
+    }
+    :stop(:cycle(variable, value)) => {
+      <TypeText whole={:variable(variable)} names={names}/>
+      " would have to be "
+      <TypeText whole={value} names={names}/>
+      ", and no type can contain itself."
+    }
+    :finish => "The two types are the same."
+  }
+}
