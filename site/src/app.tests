@@ -167,3 +167,34 @@ test "asking about a name that doesn't exist opens nothing" {
   tab.press("enter")
   expect tab.count(css("dialog")) == 0
 }
+
+test "a search that finds nothing leads to one that does" {
+  tab = open_tab("/")
+  tab.type("Type signature", "[item] -> item")
+  expect tab.is_visible("Nothing in the library fits this type.")
+  expect tab.texts(css("#nearby span")) == [
+    "If there may be no answer: List.first, List.last, Stats.mode",
+    "If the answer is random: Random.pick",
+  ]
+
+  tab.click(css("#nearby code", text: "[item] -> Maybe item"))
+  expect tab.texts(css("article h3")) == ["List.first", "List.last", "Stats.mode"]
+
+  tab.type("Type signature", "[Float] -> Maybe Float")
+  expect tab.texts(css("#nearby span"))
+    == ["If there's always an answer: Stats.sum, Stats.mean, Stats.median and 1 more"]
+}
+
+test "likely slips get a caution, once each" {
+  tab = open_tab("/")
+  expect tab.count(css(".alert")) == 0
+  tab.type("Type signature", "string -> Flaot -> string")
+  expect tab.texts(css(".alert")) == [
+    "string is a variable, since it begins with a small letter. The type is called Text.",
+    "The library has no type called Flaot, so only a variable can stand for it.",
+  ]
+
+  tab.type("Type signature", "(Int, Int, Int) -> Int -> Int -> Int -> Chart")
+  expect tab.texts(css(".alert"))
+    == ["At most 5 values are rearranged, so some orders weren't tried."]
+}

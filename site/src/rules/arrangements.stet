@@ -4,6 +4,13 @@ import ./types { Type }
 // The number of orders grows very fast, and no function in the library takes more than four values.
 pub const max_values = 5
 
+// How many values a function takes, if its tuples are opened.
+pub fn value_count(function: Type) -> Int { function.arguments().sum(opened_width) }
+
+fn opened_width(argument: Type) -> Int {
+  if argument is :built(:tuple, parts) { max(parts.size, 1) } else { 1 }
+}
+
 // Each argument as the positions of the values in it. One that has several is a tuple.
 pub type Grouping = List<List<Int>>
 
@@ -66,12 +73,8 @@ pub fn all(query: Type, offered: Type) -> List<Arrangement> {
 fn width_choices(arguments: [Type]) -> List<List<Int>> {
   var choices: List<List<Int>> = [[]]
   for argument in arguments {
-    widths: List<Int> = if argument is :built(:tuple, parts) and parts.size > 1 {
-      [1, parts.size]
-    } else {
-      [1]
-    }
-
+    opened = opened_width(argument)
+    widths: List<Int> = if opened > 1 { [1, opened] } else { [1] }
     choices = choices.flat_map(earlier => widths.map(width => earlier + [width]))
     choices.retain(choice => choice.sum() <= max_values)
   }

@@ -41,9 +41,5 @@ test "five values are rearranged, but six aren't" {
 }
 
 test "no function in the library reaches the limit" {
-  for entry in library.entries {
-    expect entry.type.arguments()
-        .sum(argument => if argument is :built(:tuple, parts) { parts.size } else { 1 })
-      < max_values
-  }
+  expect library.entries.all(entry => value_count(entry.type) < max_values)
 }

@@ -1,8 +1,10 @@
 // Everything that's found for one signature, beside the facets that narrow it.
+import ../rules/advice
 import ../rules/facets { Choice, Facet, Option }
 import ../rules/library { Entry }
 import ../rules/search { search }
 import ../rules/signature { Signature }
+import ./nearby { Nearby }
 import ./results { Results }
 import ./why_not { WhyNot }
 import ./working { Working }
@@ -14,6 +16,7 @@ pub view Matches(query: Signature, edit ticks: Text, edit shows_narrower: Bool) 
   live filters = facets.from_words(@ticks)
   live shown = @filters.keep(@found)
   live narrower_count = @unified.count(fit => fit.group() == :narrower)
+  live nearby = advice.suggestions(query, @found.map(fit => fit.entry.full_name()))
 
   <div class="matches">
     <div class="facets" tabindex="-1">
@@ -34,6 +37,7 @@ pub view Matches(query: Signature, edit ticks: Text, edit shows_narrower: Bool) 
       }
     </div>
     <div class="results">
+      for caution in advice.cautions(query) { <div class="alert warning">{caution}</div> }
       if @found.is_empty() {
         <p class="nothing">"Nothing in the library fits this type."</p>
       } else if @shown.is_empty() {
@@ -48,6 +52,7 @@ pub view Matches(query: Signature, edit ticks: Text, edit shows_narrower: Bool) 
           </button>
         </p>
       }
+      <Nearby suggestions={@nearby}/>
       <WhyNot on.pick={@explained = value}/>
     </div>
   </div>

@@ -1,0 +1,73 @@
+// Help for a signature that can be read, but may not be quite what she meant.
+import ./arrangements
+import ./facets
+import ./library
+import ./search { search }
+import ./signature { Signature }
+import ./spelling
+import ./types { Type }
+import ./vocabulary
+
+pub fn cautions(query: Signature) -> List<Text> {
+  var found = List<Text>()
+  for inner in query.type.nested() {
+    if caution(inner, query) is some(text) and not found.has(text) { found.push(text) }
+  }
+
+  if arrangements.value_count(query.type) > arrangements.max_values {
+    found.push(
+      "At most {arrangements.max_values} values are rearranged, so some orders weren't tried."
+    )
+  }
+
+  found
+}
+
+fn caution(inner: Type, query: Signature) -> Text? {
+  match inner {
+    :built(:named(name), _) if vocabulary.find(name) is none =>
+      "The library has no type called {name}, so only a variable can stand for it."
+    :variable(variable) => {
+      name = query.words[variable.number]
+      known = try vocabulary.find(capitalized(name))
+      "{name} is a variable, since it begins with a small letter. The type is called {known.title}."
+    }
+    else => none
+  }
+}
+
+fn capitalized(name: Str) -> Text {
+  first = name.first_bytes(1)
+  "{first.upper_ascii()}{name[first.size..]}"
+}
+
+// `finds` has the functions that the changed signature finds and hers doesn't.
+pub data Suggestion { reason: Text, signature: Text, finds: List<Text> }
+
+pub fn suggestions(query: Signature, already_found: [Text]) -> List<Suggestion> {
+  names = spelling.names_as_typed(query)
+  variations(query.type)
+    .map(((reason, changed)) => Suggestion {
+      reason,
+      signature: spelling.text(changed, names).replace("→", "->"),
+      finds: names_found_by(changed).filter(name => not already_found.has(name)),
+    })
+    .filter(suggestion => not suggestion.finds.is_empty())
+}
+
+fn names_found_by(query: Type) -> List<Text> {
+  facets.without_narrower(search(query, library.entries)).map(fit => fit.entry.full_name())
+}
+
+// People mostly know what they have, and forget how the answer comes wrapped.
+fn variations(query: Type) -> List<(Text, Type)> {
+  (arguments, returned) = (query.arguments(), query.returned())
+  if returned is :built(:named("Maybe"), [inner]) {
+    return [("If there's always an answer", types.function(arguments, inner))]
+  }
+
+  [
+    ("If there may be no answer", types.function(arguments, :built(:named("Maybe"), [returned]))),
+    ("If the answer is random", types.function(arguments, :built(:named("Random"), [returned]))),
+  ]
+}
