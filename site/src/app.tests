@@ -194,7 +194,7 @@ test "likely slips get a caution, once each" {
     "The library has no type called Flaot, so only a variable can stand for it.",
   ]
 
-  tab.type("Type signature", "(Int, Int, Int) -> Int -> Int -> Int -> Chart")
+  tab.type("Type signature", "(Int, Int, Int) -> Int -> Int -> Chart")
   expect tab.texts(css(".alert"))
-    == ["At most 5 values are rearranged, so some orders weren't tried."]
+    == ["At most 4 values are rearranged, so some orders weren't tried."]
 }

@@ -2,7 +2,7 @@
 import ./types { Type }
 
 // The number of orders grows very fast, and no function in the library takes more than four values.
-pub const max_values = 5
+pub const max_values = 4
 
 // How many values a function takes, if its tuples are opened.
 pub fn value_count(function: Type) -> Int { function.arguments().sum(opened_width) }
@@ -53,7 +53,7 @@ pub fn all(query: Type, offered: Type) -> List<Arrangement> {
     values = unpacked(query.arguments(), given_widths)
     in_order = List.filled_by(values.size, at => at)
     given = grouped(in_order, given_widths)
-    for passed in groupings(in_order, offered) {
+    for passed in groupings(in_order, query, offered) {
       plain = Arrangement {
         values: copy values,
         given: copy given,
@@ -95,10 +95,17 @@ fn unpacked(arguments: [Type], widths: [Int]) -> List<Type> {
   values
 }
 
-fn groupings(positions: [Int], offered: Type) -> List<Grouping> {
-  all_orders = orders(positions)
-  width_choices(offered.arguments())
-    .flat_map(widths => all_orders.map(order => grouped(order, widths)))
+// If one side has more values than the other, the spare ones have to become part of the other's
+// result, which only a variable allows. Testing that first rules out most of the library.
+fn groupings(positions: [Int], query: Type, offered: Type) -> List<Grouping> {
+  var found = List<Grouping>()
+  for widths in width_choices(offered.arguments()) {
+    if positions.size > widths.sum() and offered.returned() is :built(_, _) { continue }
+    if positions.size < widths.sum() and query.returned() is :built(_, _) { continue }
+    found.append(orders(positions).map(order => grouped(order, widths)))
+  }
+
+  found
 }
 
 // Values that are left when the widths run out are passed one at a time.

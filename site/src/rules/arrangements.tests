@@ -35,11 +35,11 @@ test "a result is swapped only if both are pairs" {
   expect tried("a -> (b, c)", "x -> y").is_empty()
 }
 
-test "five values are rearranged, but six aren't" {
-  expect tried("a -> b -> c -> d -> e -> r", "x -> r").size == 119
-  expect tried("a -> b -> c -> d -> e -> f -> r", "x -> r").is_empty()
+test "four values are rearranged, but five aren't" {
+  expect tried("a -> b -> c -> d -> r", "x -> r").size == 23
+  expect tried("a -> b -> c -> d -> e -> r", "x -> r").is_empty()
 }
 
-test "no function in the library reaches the limit" {
-  expect library.entries.all(entry => value_count(entry.type) < max_values)
+test "no function in the library is over the limit" {
+  expect library.entries.all(entry => value_count(entry.type) <= max_values)
 }
