@@ -1,5 +1,6 @@
 import widgets/toasts
 import ./rules/signature
+import ./views/catalog { Catalog }
 import ./views/matches { Matches }
 import ./views/notation { Notation }
 import ./views/search_box { SearchBox }
@@ -23,6 +24,8 @@ view Page(edit q: Text = opening_query, edit only: Text = "", edit narrower: Boo
       <div class="stack">
         if @reading is :understood(query) {
           <Matches query={query} ticks={edit @only} shows_narrower={edit @narrower}/>
+        } else {
+          <Catalog/>
         }
       </div>
       <Notation/>

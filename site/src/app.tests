@@ -43,7 +43,7 @@ test "an example is a search that Back undoes and a reload keeps" {
 
 test "every example finds something" {
   tab = open_tab("/")
-  for label in tab.texts(css("search nav a")) {
+  for label in tab.texts(css(".example")) {
     tab.click(label)
     expect tab.count(css("article")) > 0 and tab.count(css("#reading mark")) == 0
   }
@@ -197,4 +197,16 @@ test "likely slips get a caution, once each" {
   tab.type("Type signature", "(Int, Int, Int) -> Int -> Int -> Chart")
   expect tab.texts(css(".alert"))
     == ["At most 4 values are rearranged, so some orders weren't tried."]
+}
+
+test "she browses the library, and searches for a function's type" {
+  tab = open_tab("/")
+  tab.click("Browse the library")
+  tab.reload()
+  expect tab.is_visible("235 made-up functions in 16 modules. Choose a type to search for it.")
+  tab.type(css("main input[type=search]"), "pagerank")
+  expect tab.texts(css("tbody a")) == ["Graph α → Map α Float"]
+  tab.click(css("tbody a"))
+  expect tab.value("Type signature") == "Graph a -> Map a Float"
+  expect tab.texts(css(".group-exact h3")) == ["Graph.centrality"]
 }

@@ -49,7 +49,7 @@ pub fn suggestions(query: Signature, already_found: [Text]) -> List<Suggestion> 
   variations(query.type)
     .map(((reason, changed)) => Suggestion {
       reason,
-      signature: spelling.text(changed, names).replace("→", "->"),
+      signature: spelling.for_typing(changed, names),
       finds: names_found_by(changed).filter(name => not already_found.has(name)),
     })
     .filter(suggestion => not suggestion.finds.is_empty())

@@ -3,6 +3,7 @@ import ./signature { Signature }
 import ./types { Former, Type, Variable }
 
 const greek: List<Text> = ["α", "β", "γ", "δ", "ε", "ζ"]
+pub const latin: List<Text> = ["a", "b", "c", "d", "e", "f"]
 
 pub type Names = Map<Variable, Text>
 
@@ -12,9 +13,9 @@ pub fn names_as_typed(query: Signature) -> Names {
 }
 
 // The library's variables are Greek letters, so that they can't be taken for hers.
-pub fn library_names(offered: Type) -> Names {
+pub fn library_names(offered: Type, letters: [Text] = greek) -> Names {
   var names = Names()
-  for at, variable in offered.variables() { names[variable] = greek[at] }
+  for at, variable in offered.variables() { names[variable] = letters[at] }
   names
 }
 
@@ -88,6 +89,9 @@ pub fn Span.text(self, names: Names) -> Text {
   }
 }
 
-pub fn text(whole: Type, names: Names, place: Place = :free) -> Text {
-  spans(whole, place).map(span => span.text(names)).join("")
+pub fn text(whole: Type, names: Names) -> Text {
+  spans(whole).map(span => span.text(names)).join("")
 }
+
+// The same with arrows that a keyboard has, for putting in the search field.
+pub fn for_typing(whole: Type, names: Names) -> Text { text(whole, names).replace("→", "->") }

@@ -34,6 +34,7 @@ mark:empty::after { content: "?" }
 nav { display: flex; flex-wrap: wrap; align-items: center; gap: 0.4rem; color: #b9c4dc; font-size: 0.85rem }
 nav span { margin-inline-end: 0.2rem }
 a { padding: 0.2rem 0.7rem; border: 1px solid #ffffff38; border-radius: 1rem; color: #e6ebf6; text-decoration: none; white-space: nowrap }
+.browse { margin-inline-start: auto; border-color: transparent; text-decoration: underline }
 a:hover { background: #ffffff1f }
 a:focus-visible { outline-color: #f5c26b }
 

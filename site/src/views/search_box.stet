@@ -48,7 +48,10 @@ pub view SearchBox(edit text: Text, reading: Reading) {
     </p>
     <nav aria-label="Examples">
       <span>"Try"</span>
-      for (label, example) in examples key label { <a href="/?q={example}">{label}</a> }
+      for (label, example) in examples key label {
+        <a class="example" href="/?q={example}">{label}</a>
+      }
+      <a class="browse" href="/?q=">"Browse the library"</a>
     </nav>
   </search>
 }

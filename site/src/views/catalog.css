@@ -1,0 +1,9 @@
+h2 { font: 700 1.4rem var(--font-heading) }
+a { color: inherit; font-size: 0.85rem; text-decoration: none }
+a:hover { text-decoration: underline }
+section :global(td) { white-space: normal }
+section :global(tr) { --row-background: var(--sheet) }
+
+@media (width >= 46rem) {
+  section :global(:is(td, th)) { padding-inline: 0.75rem }
+}

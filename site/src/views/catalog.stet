@@ -1,0 +1,56 @@
+// The whole library, for when the field is empty. Each type is a link that searches for it.
+import fields
+import extra/data_table
+import ../rules/library
+import ../rules/spelling
+import ./type_text { TypeText }
+
+data Listing { module: Text, name: Text, signature: Text, summary: Text, position: Int }
+Listing is fields.Fields
+
+fn listing(position: Int) -> Listing {
+  entry = library.entries[position]
+  signature =
+    spelling.for_typing(entry.type, spelling.library_names(entry.type, letters: spelling.latin))
+  Listing {
+    module: entry.module,
+    name: entry.full_name(),
+    signature,
+    summary: entry.summary,
+    position,
+  }
+}
+
+pub view Catalog() {
+  live listings = List.filled_by(library.entries.size, position => listing(position))
+  live columns = [
+    data_table.column("name", "Function"),
+    data_table.column("module", "Module", filter: true, hidden: true),
+    data_table.column("signature", "Type", sortable: false),
+    data_table.column("summary", "What it does", sortable: false),
+  ]
+  live table = data_table.table(@listings, row => row.name, @columns)
+
+  <section class="stack">
+    <hgroup>
+      <h2>"The library"</h2>
+      <p>
+        "{library.entries.size} made-up functions in {library.modules.size} modules. Choose a type to search for it."
+      </p>
+    </hgroup>
+    <data_table.Toolbar table={@table}/>
+    <data_table.Table table={@table} label="Library">
+      view cell(row, field) {
+        if field == "signature" {
+          offered = library.entries[row.position].type
+          <a href="/?q={row.signature}">
+            <TypeText whole={offered} names={spelling.library_names(offered)}/>
+          </a>
+        } else {
+          "{@table.cell_text(row, field)}"
+        }
+      }
+    </data_table.Table>
+    <data_table.Footer table={@table}/>
+  </section>
+}
