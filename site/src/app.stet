@@ -1,9 +1,12 @@
+import widgets/shortcuts
 import widgets/toasts
-import ./rules/signature
+import ./rules/signature { Signature }
+import ./rules/spelling
 import ./views/catalog { Catalog }
 import ./views/matches { Matches }
 import ./views/notation { Notation }
 import ./views/search_box { SearchBox }
+import ./views/type_text { TypeText }
 
 // This has one result in each group, so the first screen shows what the page does.
 const opening_query = "[(Text, Float)] -> ([Text], [Float])"
@@ -12,7 +15,25 @@ const opening_query = "[(Text, Float)] -> ([Text], [Float])"
 view Page(edit q: Text = opening_query, edit only: Text = "", edit narrower: Bool = false) at "/" {
   live reading = signature.reading_of(@q)
 
-  <div>
+  // A signature is unfinished for most of the time that it's being typed. The results for the last
+  // whole one stay until there's another, so that the page doesn't flicker.
+  var last_whole: Signature? = none
+  live searched: Signature? = match @reading {
+    :understood(query) => query
+    :mistaken(_) => @last_whole
+    :blank => none
+  }
+
+  task remember {
+    restart on @reading
+
+    @last_whole = @searched
+  }
+
+  var listener = shortcuts.Listener()
+  live commands = [shortcuts.Command { id: 0, label: "Go to the signature", keys: "/" }]
+
+  <div on.keydown={if @listener.press(event, @commands) is not none { Window.focus("signature") }}>
     <header>
       <hgroup>
         <h1>"Functions Found by Type"</h1>
@@ -22,7 +43,8 @@ view Page(edit q: Text = opening_query, edit only: Text = "", edit narrower: Boo
     </header>
     <main>
       <div class="stack">
-        if @reading is :understood(query) {
+        if @searched is some(query) {
+          if @reading is :mistaken(_) { <StillShowing query={query}/> }
           <Matches query={query} ticks={edit @only} shows_narrower={edit @narrower}/>
         } else {
           <Catalog/>
@@ -32,4 +54,11 @@ view Page(edit q: Text = opening_query, edit only: Text = "", edit narrower: Boo
     </main>
     <toasts.ToastList/>
   </div>
+}
+
+view StillShowing(query: Signature) {
+  <p id="still-showing" class="muted">
+    "Still showing the results for "
+    <TypeText whole={query.type} names={spelling.names_as_typed(query)}/>
+  </p>
 }

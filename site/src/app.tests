@@ -210,3 +210,46 @@ test "she browses the library, and searches for a function's type" {
   expect tab.value("Type signature") == "Graph a -> Map a Float"
   expect tab.texts(css(".group-exact h3")) == ["Graph.centrality"]
 }
+
+test "an unfinished signature keeps the last results, and says which they are" {
+  tab = open_tab("/")
+  tab.type("Type signature", "Int -> Bool")
+  expect tab.count(css("#still-showing")) == 0
+  tab.type("Type signature", "Int -> Bool -")
+  tab.type("Type signature", "Int -> Bool ->")
+  expect tab.texts(css("#still-showing")) == ["Still showing the results for Int → Bool"]
+  expect tab.texts(css("article h3")) == ["Number.isPrime"]
+
+  tab.click("Clear the signature")
+  tab.type("Type signature", "[")
+  expect tab.count(css("article, #still-showing")) == 0 and tab.is_visible("The library")
+}
+
+test "a link to an unfinished signature opens with its mistake marked" {
+  tab = open_tab("/?q=Maybe")
+  expect tab.texts(css("#reading mark")) == ["Maybe"] and tab.is_visible("The library")
+}
+
+test "the slash key goes to the signature" {
+  tab = open_tab("/")
+  tab.click("smooth a series")
+  expect not tab.is_focused("Type signature")
+  tab.press("/")
+  expect tab.is_focused("Type signature")
+  expect tab.value("Type signature") == "Int -> [Float] -> [Float]"
+}
+
+test "the page fits a phone" {
+  tab = open_tab("/")
+  tab.resize(360, 800)
+  for link in ["a fold, in the wrong order", "anything from a graph", "Browse the library"] {
+    tab.click(link)
+    expect not tab.overflows_horizontally(css("html"))
+  }
+}
+
+test "random use breaks nothing" {
+  set_time_limit(120s)
+  tab = open_tab("/")
+  tab.run_random_steps(40)
+}

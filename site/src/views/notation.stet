@@ -29,6 +29,6 @@ pub view Notation() {
       <b class="theirs">"α, β, γ"</b>". What you call them makes no difference."
     </p>
     <h2 class="eyebrow">"Types in the library"</h2>
-    <p class="known">{Known.all.map(known => known.usage()).join(", ")}</p>
+    <p>{Known.all.map(known => known.usage().replace(" ", "\u{a0}")).join(", ")}</p>
   </aside>
 }

@@ -1,15 +1,18 @@
-search { display: grid; grid-template-columns: minmax(0, 1fr); gap: 0.7rem }
+search { display: grid; grid-template-columns: minmax(0, 1fr) auto; gap: 0.7rem 1.5rem }
+.field, #reading { grid-column: 1 / -1 }
 
 .field {
   display: flex;
   align-items: center;
   gap: 0.75rem;
   padding: 0.35rem 0.6rem 0.35rem 1rem;
+  border: 1px solid #ffffff38;
   border-radius: 0.7rem;
   background: var(--sheet);
   color: var(--muted-foreground);
 }
 .field:has(input:focus) { outline: 3px solid #f5c26b }
+.field:focus-within .shortcut-hint { visibility: hidden }
 
 input {
   flex: 1;
@@ -21,7 +24,7 @@ input {
   background: none;
   box-shadow: none;
   color: var(--foreground);
-  font: clamp(1rem, 2.4vw, 1.45rem) var(--font-code);
+  font: clamp(1rem, 2.4vw, 1.45rem)/1.6 var(--font-code);
   font-variant-ligatures: none;
 }
 
@@ -33,13 +36,19 @@ mark:empty::after { content: "?" }
 
 nav { display: flex; flex-wrap: wrap; align-items: center; gap: 0.4rem; color: #b9c4dc; font-size: 0.85rem }
 nav span { margin-inline-end: 0.2rem }
-a { padding: 0.2rem 0.7rem; border: 1px solid #ffffff38; border-radius: 1rem; color: #e6ebf6; text-decoration: none; white-space: nowrap }
-.browse { margin-inline-start: auto; border-color: transparent; text-decoration: underline }
-a:hover { background: #ffffff1f }
-a:focus-visible { outline-color: #f5c26b }
+.example { padding: 0.2rem 0.7rem; border: 1px solid #ffffff38; border-radius: 1rem; color: #e6ebf6; text-decoration: none; white-space: nowrap }
+.example:hover { background: #ffffff1f }
+nav :focus-visible { outline-color: #f5c26b }
+.help { gap: 1rem }
+.help a, .help button { color: #e6ebf6; font: inherit; text-decoration: underline }
+
+/* A wide window has the notation beside the results already. */
+@media (width >= 66rem) {
+  .help button { display: none }
+}
 
 @media (width < 46rem) {
-  nav { flex-wrap: nowrap; overflow-x: auto; padding-block: 0.25rem }
+  nav { grid-column: 1 / -1; flex-wrap: nowrap; overflow-x: auto; padding-block: 0.25rem }
   .field > :global(svg) { display: none }
   #reading { font-size: 1rem }
 }

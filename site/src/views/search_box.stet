@@ -1,5 +1,6 @@
 // The field that she types in, and what the page makes of it.
 import icons { Icon }
+import widgets/shortcuts
 import ../rules/english
 import ../rules/signature { Mistake, Reading }
 
@@ -18,6 +19,7 @@ pub view SearchBox(edit text: Text, reading: Reading) {
       <input
         id="signature"
         aria-label="Type signature"
+        aria-keyshortcuts="/"
         aria-describedby="reading"
         aria-invalid={reading is :mistaken(_)}
         placeholder="what it takes -> what it returns"
@@ -26,6 +28,7 @@ pub view SearchBox(edit text: Text, reading: Reading) {
         spellcheck="false"
         value={edit @text}
       />
+      <span class="wide-only shortcut-hint" aria-hidden="true"><shortcuts.KeyCaps keys="/"/></span>
       if not @text.is_empty() {
         <button
           class="ghost icon"
@@ -51,7 +54,10 @@ pub view SearchBox(edit text: Text, reading: Reading) {
       for (label, example) in examples key label {
         <a class="example" href="/?q={example}">{label}</a>
       }
-      <a class="browse" href="/?q=">"Browse the library"</a>
+    </nav>
+    <nav class="help" aria-label="Help">
+      <button class="link" on.click={Window.scroll_to("notation")}>"The notation"</button>
+      <a href="/?q=">"Browse the library"</a>
     </nav>
   </search>
 }
