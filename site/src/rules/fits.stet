@@ -93,6 +93,9 @@ fn specializes(steps: [Replacement], offered: Type) -> Bool {
 }
 
 pub fn Fit.group(self) -> Group {
+  claim (result == :exact) == @adjustments.is_empty()
+  claim (result == :narrower) == @adjustments.has(:narrowed)
+
   if @adjustments.has(:narrowed) { return :narrower }
   if @adjustments.any(adjustment => adjustment != :specialized) { return :rearranged }
   if @adjustments.is_empty() { :exact } else { :general }
@@ -106,9 +109,11 @@ pub fn Fit.replacements(self) -> List<Replacement> {
 }
 
 // Lower is better. Within a group, fewer adjustments win, then smaller replacements, and then less
-// movement.
+// movement. She doesn't mind what fills a blank, so that isn't counted.
 pub fn Fit.rank(self) -> (Int, Int, Int, Int) {
-  replaced_size = @replacements().sum(replacement => replacement.value.nested().size)
+  replaced_size = @replacements()
+    .filter(replacement => replacement.variable.owner != :blank)
+    .sum(replacement => replacement.value.nested().size)
   (Int(@group()), @adjustments.size, replaced_size, @movement())
 }
 
