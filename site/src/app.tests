@@ -253,3 +253,10 @@ test "random use breaks nothing" {
   tab = open_tab("/")
   tab.run_random_steps(40)
 }
+
+test "a type with no arrow leads to the functions that take it" {
+  tab = open_tab("/?q=Paper")
+  tab.click(css("#nearby code", text: "Paper -> _"))
+  expect tab.texts(css(".group-exact h3"))
+    == ["Paper.title", "Paper.authors", "Paper.published", "Paper.references", "Paper.cites"]
+}

@@ -2,10 +2,11 @@
 import ./arrangements
 import ./facets
 import ./library
+import ./parser
 import ./search { search }
 import ./signature { Signature }
 import ./spelling
-import ./types { Type }
+import ./types { Type, Variable }
 import ./vocabulary
 
 pub fn cautions(query: Signature) -> List<Text> {
@@ -44,8 +45,12 @@ fn capitalized(name: Str) -> Text {
 // `finds` has the functions that the changed signature finds and hers doesn't.
 pub data Suggestion { reason: Text, signature: Text, finds: List<Text> }
 
+// No blank that she types can have this number.
+const new_blank = Variable { owner: :blank, number: parser.max_tokens }
+
 pub fn suggestions(query: Signature, already_found: [Text]) -> List<Suggestion> {
-  names = spelling.names_as_typed(query)
+  var names = spelling.names_as_typed(query)
+  names[new_blank] = "_"
   variations(query.type)
     .map(((reason, changed)) => Suggestion {
       reason,
@@ -62,6 +67,10 @@ fn names_found_by(query: Type) -> List<Text> {
 // People mostly know what they have, and forget how the answer comes wrapped.
 fn variations(query: Type) -> List<(Text, Type)> {
   (arguments, returned) = (query.arguments(), query.returned())
+  if arguments.is_empty() {
+    return [("If this is what you have", types.function([query], :variable(new_blank)))]
+  }
+
   if returned is :built(:named("Maybe"), [inner]) {
     return [("If there's always an answer", types.function(arguments, inner))]
   }
