@@ -47,11 +47,7 @@ pub fn apply(whole: Type, steps: [Replacement]) -> Type {
   claim result == applied(whole, steps)
 
   var changed = copy whole
-  for done, step in steps {
-    invariant changed == applied(whole, steps[..done])
-
-    changed = apply_one(changed, step)
-  }
+  for step in steps { changed = apply_one(changed, step) }
 
   changed
 }

@@ -48,6 +48,7 @@ fn unify_types(left: Type, right: Type) -> Unification {
     (:variable(variable), _) => replace_with(variable, right)
     (_, :variable(variable)) => replace_with(variable, left)
     (:built(former, lefts), :built(other_former, rights)) => {
+      // Two built types can be made the same just if they're built alike and their parts can be.
       prove every steps: List<Replacement> {
         solves(steps, left, right)
           == (former == other_former
@@ -121,10 +122,13 @@ fn unify_parts(lefts: [Type], rights: [Type]) -> Unification {
       lemmas.respected_steps_change_nothing(rights[at], steps, solution)
     }
 
+    // Later steps change both sides alike, so the pairs that were the same stay the same.
     prove every done in 0..=at {
       if found.conflict is none { solves(steps + found.steps, lefts[done], rights[done]) }
     } by {
       lemmas.applies_in_turn(lefts[done], steps, found.steps)
+
+      // The prover can find this half by itself, but the argument needs both.
       lemmas.applies_in_turn(rights[done], steps, found.steps)
     }
 
