@@ -2,7 +2,7 @@
 import ./arrangements { Arrangement }
 import ./lemmas { has_no_cycle, solves }
 import ./library { Entry }
-import ./replacing { Replacement, applied, apply }
+import ./replacing { Replacement, applied, apply, occurs }
 import ./types { Type, Variable }
 import ./unification { unify }
 
@@ -39,7 +39,9 @@ spec fn keeps_her_variables(steps: [Replacement]) -> Bool {
 
 // Finds the closest fit among all the arrangements.
 pub fn best(query: Type, entry: Entry) -> Fit? {
-  claim if result is some(fit) { fit.entry == entry }
+  claim if result is some(fit) {
+    fit.entry == entry and (fit.arrangement is not none or fit.wanted == query)
+  }
 
   // A function isn't missed if any replacements could make it fit as she wrote it.
   claim every solution: List<Replacement> {
@@ -103,6 +105,11 @@ pub fn Fit.group(self) -> Group {
 
 // What each variable stands for in the end, with the function's first.
 pub fn Fit.replacements(self) -> List<Replacement> {
+  claim every shown in result {
+    shown.value == applied(:variable(shown.variable), @steps)
+      and not occurs(shown.variable, shown.value)
+  }
+
   (@entry.type.variables() + @wanted.variables().sorted_by(variable => variable.number))
     .map(variable => Replacement { variable, value: apply(:variable(variable), @steps) })
     .filter(replacement => replacement.value != :variable(replacement.variable))
