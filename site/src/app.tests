@@ -260,3 +260,14 @@ test "a type with no arrow leads to the functions that take it" {
   expect tab.texts(css(".group-exact h3"))
     == ["Paper.title", "Paper.authors", "Paper.published", "Paper.references", "Paper.cites"]
 }
+
+test "the steps say how well each function fits" {
+  tab = open_tab("/")
+  tab.click("a list of pairs to a pair of lists")
+  tab.click("Show the steps for List.unzip")
+  expect tab.is_visible("List.unzip fits exactly")
+  tab.click("Close")
+  tab.click("Show narrower functions")
+  tab.click("Show the steps for Plot.barAxes")
+  expect tab.is_visible("Plot.barAxes fits only a special case")
+}

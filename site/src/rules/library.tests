@@ -19,3 +19,7 @@ test "entries use only known types and their own variables, which all get a lett
     }
   }
 }
+
+test "a name that's typed in full comes first" {
+  expect named_like(" list.SORT ").map(entry => entry.name) == ["sort", "sortBy", "sortWith"]
+}

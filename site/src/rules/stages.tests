@@ -12,3 +12,11 @@ test "each move is about the first difference, and a finish leaves none" (hers: 
     }
   }
 }
+
+test "the lined-up rows spell out the two types" (hers: Outer, its: Outer) {
+  wanted = signature.parse("{hers.write()} -> a").type
+  offered = signature.parse("{its.write()} -> a", owner: :library).type
+  columns = replay(wanted, offered)[0].columns
+  expect columns.flat_map(column => column.wanted) == spelling.spans(wanted)
+  expect columns.flat_map(column => column.offered) == spelling.spans(offered)
+}
