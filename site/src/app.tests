@@ -1,4 +1,4 @@
-import test_tabs { css, open_tab }
+import test_tabs { becomes_true, css, open_tab, role }
 
 with test_tabs
 
@@ -270,4 +270,12 @@ test "the steps say how well each function fits" {
   tab.click("Show narrower functions")
   tab.click("Show the steps for Plot.barAxes")
   expect tab.is_visible("Plot.barAxes fits only a special case")
+}
+
+test "on a phone, a link brings the notation into view" {
+  tab = open_tab("/")
+  tab.resize(360, 800)
+  expect tab.bounding_box(css("#notation")).y > 800.0
+  tab.click(role(:button, "The notation"))
+  expect becomes_true(5s, () => tab.bounding_box(css("#notation")).y < 400.0)
 }

@@ -2,7 +2,7 @@ h2 { font: 700 1.4rem var(--font-heading) }
 a { color: inherit; font-size: 0.85rem; text-decoration: none }
 a:hover { text-decoration: underline }
 section :global(td) { white-space: normal }
-section :global(tr) { --row-background: var(--sheet) }
+section :global(tr) { padding-inline: 0.75rem; --row-background: var(--sheet) }
 
 @media (width >= 46rem) {
   section :global(:is(td, th)) { padding-inline: 0.75rem }

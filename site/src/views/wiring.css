@@ -1,6 +1,6 @@
 .rearrangement { margin-top: 0.3rem; border: 1px solid var(--border); border-radius: 0.45rem; background: var(--paper) }
 
-figure { display: grid; grid-template-columns: 5.2rem minmax(0, max-content); align-items: center; margin: 0; padding: 0.75rem }
+figure { display: grid; grid-template-columns: 5.8rem minmax(0, max-content); align-items: center; margin: 0; padding: 0.75rem }
 .boxes, .argument { display: flex; min-width: 0 }
 .boxes { width: 32rem; max-width: 100% }
 .argument { flex-basis: 0; border-radius: 0.6rem }
