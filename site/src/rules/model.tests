@@ -1,7 +1,8 @@
-// Compares the search with a plain version that shares none of its unifying or rearranging.
-import ./fits { Group }
+// Compares the search with plain versions that share none of its unifying, rearranging or ranking.
+import ./fits { Fit, Group }
 import ./library
-import ./samples { Outer }
+import ./plain
+import ./samples { Inner, Outer }
 import ./search { search }
 import ./signature
 import ./spelling
@@ -39,11 +40,35 @@ fn names(query: Type, groups: [Group]) -> List<Text> {
     .sorted()
 }
 
+// The same functions are found, in the same order, and each by one of its closest fits.
 fn expect_agreement(query: Type) {
+  found = search(query, library.entries)
+  expected = plain.search(query, library.entries)
+  expect found.map(fit => fit.entry.full_name()) == expected.map(each => each.entry.full_name())
+  for at, fit in found { expect_among(fit, expected[at].closest) }
+
+  // Without blanks, the first two groups can be told with no unification at all.
+  if query.variables().any(variable => variable.owner == :blank) { return }
   for group in [Group.exact, Group.general] {
-    plain = library.entries.filter(entry => plain_group(query, entry.type) == group)
-    expect names(query, [group]) == plain.map(entry => entry.full_name()).sorted()
+    expect found.filter(fit => fit.group() == group).map(fit => fit.entry.full_name()).sorted()
+      == library.entries
+        .filter(entry => plain_group(query, entry.type) == group)
+        .map(entry => entry.full_name())
+        .sorted()
   }
+}
+
+fn expect_among(fit: Fit, closest: [plain.Match]) {
+  expect closest.has(plain.Match {
+    wanted: fit.wanted,
+    adjustments: fit.adjustments,
+    rank: fit.rank(),
+  })
+
+  // She can check the match by hand, from just the replacements that she's shown.
+  shown = Map.of(fit.replacements(), each => (each.variable, each.value))
+  expect shown.size == fit.replacements().size
+  expect plain.filled(fit.wanted, shown) == plain.filled(fit.entry.type, shown)
 }
 
 // An entry's type as it would be if she copied it from the page.
@@ -51,11 +76,36 @@ fn retyped(offered: Type) -> Type {
   signature.parse(spelling.text(offered, spelling.library_names(offered))).type
 }
 
-test "the exact and the more general results are the plain version's" (
-  taken: Outer,
-  returned: Outer,
-) {
+test "the results for one argument are the plain version's" (taken: Outer, returned: Outer) {
   expect_agreement(signature.parse("{taken.write()} -> {returned.write()}").type)
+}
+
+// Five is one more than is ever rearranged.
+type Arguments = List<Inner> where it.size <= 5
+
+test "the results for several arguments are the plain version's" (
+  taken: Arguments,
+  returned: Inner,
+) {
+  parts = (taken + [returned]).map(part => Outer.plain(part).write())
+  expect_agreement(signature.parse(parts.join(" -> ")).type)
+}
+
+// These find so much that nearly every way for two results to tie turns up.
+test "the results for loose signatures are the plain version's" {
+  typed = each(
+    "_",
+    "a -> b",
+    "_ -> _ -> _",
+    "[_] -> Int -> _",
+    "[a] -> _ -> (_ -> _) -> _",
+    "(a, b, c) -> d",
+    "(_, _) -> (_ -> _) -> (_, _)",
+    "Map _ _ -> (_, Int) -> _",
+    "_ -> (Float, a)",
+    "a -> b -> (b -> c) -> (a -> d) -> (c, d)",
+  )
+  expect_agreement(signature.parse(typed).type)
 }
 
 test "every function is an exact match for its own type" {
@@ -78,9 +128,9 @@ test "every function is found with its arguments reversed, or all in one tuple" 
 }
 
 test "the order of her arguments doesn't change what's found" (
-  first: samples.Inner,
-  second: samples.Inner,
-  returned: samples.Inner,
+  first: Inner,
+  second: Inner,
+  returned: Inner,
 ) {
   (x, y, r) =
     (Outer.plain(first).write(), Outer.plain(second).write(), Outer.plain(returned).write())

@@ -1,3 +1,4 @@
+import ./plain
 import ./samples
 
 fn tidied(typed: Str) -> Text {
@@ -10,9 +11,21 @@ expect tidied("((a->b))->(List a->[b])") == "(a → b) → [a] → [b]"
 expect tidied("Map (String) (Maybe (a -> _)) -> ((), a -> a)")
   == "Map Text (Maybe (a → _)) → ((), a → a)"
 
+// A variable's number is its first word's position, which changes when spare brackets are dropped.
+fn renumbered(typed: Str) -> Type {
+  whole = signature.parse(typed).type
+  var in_order = Map<Variable, Type>()
+  for number, variable in whole.variables() {
+    in_order[variable] = :variable(Variable { ..variable, number })
+  }
+
+  plain.filled(whole, in_order)
+}
+
 test "what's written reads back as the same type" (sample: samples.Outer) {
-  typed = sample.write(letters: ["A", "B", "C"])
-  expect signature.parse(tidied(typed)).type == signature.parse(typed).type
+  for typed in [sample.write(), sample.write(letters: ["A", "B", "C"])] {
+    expect renumbered(tidied(typed)) == renumbered(typed)
+  }
 }
 
 test "no two variables in a match share a name, even if she types in Greek" {

@@ -1,0 +1,202 @@
+// A slow, plain search, written from the README. It calls nothing that the real one does, so keep
+// even its smallest helpers apart from the code's.
+import ./fits { Adjustment }
+import ./library { Entry }
+import ./types { Type, Variable }
+
+// The rank is the group, the number of adjustments, the replacements' size, and the movement.
+pub data Match { wanted: Type, adjustments: List<Adjustment>, rank: (Int, Int, Int, Int) }
+
+// A function can have several matches that are equally close.
+pub data Found { entry: Entry, closest: List<Match> }
+
+pub fn search(query: Type, entries: [Entry]) -> List<Found> {
+  calls = calls_of(query)
+  var found = List<Found>()
+  for entry in entries {
+    matches =
+      calls.filter(call => suits(call, entry.type)).filter_map(call => matched(call, entry.type))
+    least = matches.min_by(each => each.rank) else continue
+    place = found.count(earlier => earlier.closest[0].rank <= least.rank)
+    found.insert(place, Found { entry, closest: matches.filter(each => each.rank == least.rank) })
+  }
+
+  found
+}
+
+fn matched(call: Call, offered: Type) -> Match? {
+  loosest = try solve(call.wanted, offered, may_replace_hers: true)
+  keeping_hers = solve(call.wanted, offered, may_replace_hers: false)
+  chosen = keeping_hers else loosest
+
+  // A renaming leaves the function's type with as many different variables, in the same places.
+  before = leaves(offered)
+  after = before.map(variable => filled(:variable(variable), chosen))
+  is_renamed = after.all(value => value is :variable(_))
+    and Set.of(after.flat_map(value => leaves(value))).size == Set.of(before).size
+
+  var adjustments = List<Adjustment>()
+  if not is_renamed { adjustments.push(:specialized) }
+  adjustments.extend(call.adjustments)
+  if keeping_hers is none { adjustments.push(:narrowed) }
+
+  var replaced_size = 0
+  for variable, value in chosen {
+    if variable.owner != :blank { replaced_size += size_of(value) }
+  }
+
+  group = group_number(keeping_hers is none, not call.adjustments.is_empty(), is_renamed)
+  rank = (group, adjustments.size, replaced_size, call.movement)
+  Match { wanted: call.wanted, adjustments, rank }
+}
+
+table group_number(is_narrowed: Bool, is_rearranged: Bool, is_renamed: Bool) -> Int {
+  false | false | true  => 0
+  false | false | false => 1
+  false | true  | _     => 2
+  true  | _     | _     => 3
+}
+
+type Chosen = Map<Variable, Type>
+
+// Makes every replacement at once.
+pub fn filled(whole: Type, chosen: Map<Variable, Type>) -> Type {
+  match whole {
+    :variable(variable) => chosen.get(variable) else whole
+    :built(former, parts) => :built(former, parts.map(part => filled(part, chosen)))
+  }
+}
+
+// This works from the right, where the real one works from the left.
+fn solve(wanted: Type, offered: Type, may_replace_hers: Bool = true) -> Chosen? {
+  var chosen = Chosen()
+  var pending: List<(Type, Type)> = [(wanted, offered)]
+  while pending.pop() is some(pair) {
+    (left, right) = (filled(pair.0, chosen), filled(pair.1, chosen))
+    if left is :built(former, parts) and right is :built(other, others) {
+      if former != other or parts.size != others.size { return none }
+      for at, part in parts { pending.push((part, others[at])) }
+    } else if left != right {
+      (weaker, value) = if firmness(left) < firmness(right) { (left, right) } else { (right, left) }
+      :variable(variable) = weaker else panic("one side is a variable")
+      if leaves(value).has(variable) { return none }
+      if variable.owner == :person and not may_replace_hers { return none }
+      chosen[variable] = value
+      for known in chosen.keys() { chosen[known] = filled(chosen[known], chosen) }
+    }
+  }
+
+  chosen
+}
+
+fn firmness(whole: Type) -> Int {
+  :variable(variable) = whole else return 3
+  match variable.owner {
+    :library => 0
+    :blank => 1
+    :person => 2
+  }
+}
+
+fn leaves(whole: Type) -> List<Variable> {
+  match whole {
+    :variable(variable) => [variable]
+    :built(_, parts) => parts.flat_map(part => leaves(part))
+  }
+}
+
+fn size_of(whole: Type) -> Int {
+  if whole is :built(_, parts) { 1 + parts.sum(part => size_of(part)) } else { 1 }
+}
+
+// One way to pass her values. `widths` has how many of them go into each argument.
+data Call {
+  wanted: Type,
+  widths: List<Int> = [],
+  adjustments: List<Adjustment> = [],
+  movement: Int = 0,
+}
+
+// A tuple is made or swapped only where the function's type has one.
+fn suits(call: Call, offered: Type) -> Bool {
+  if call.widths.all(width => width == 1) and not call.adjustments.has(:swapped) { return true }
+  (arguments, returned) = taken_apart(offered)
+  for at, width in call.widths {
+    if width > 1 and arguments.get(at) is not some(:built(:tuple, _)) { return false }
+  }
+
+  returned is :built(:tuple, _) or not call.adjustments.has(:swapped)
+}
+
+fn taken_apart(whole: Type) -> (List<Type>, Type) {
+  :built(:function, [first, rest]) = whole else return ([], whole)
+  (others, returned) = taken_apart(rest)
+  ([first] + others, returned)
+}
+
+// Opens any of her tuples, and passes the values in any order, cut into arguments anywhere.
+fn calls_of(query: Type) -> List<Call> {
+  (arguments, returned) = taken_apart(query)
+  var calls: List<Call> = [Call { wanted: query }]
+  for opened in 0..(1 << arguments.size) {
+    // Each value goes with the position of the argument that it came from.
+    var values = List<(Int, Type)>()
+    for at, argument in arguments {
+      if (opened >> at) % 2 == 1 and argument is :built(:tuple, parts) and parts.size > 1 {
+        for part in parts { values.push((at, part)) }
+      } else {
+        values.push((at, argument))
+      }
+    }
+
+    if values.size > 4 { continue }
+    for groups in dealings(List.filled_by(values.size, at => at)) {
+      calls.push(call_with(values, groups, returned))
+      :built(:tuple, [first, second]) = returned else continue
+      var swapped = call_with(values, groups, :built(:tuple, [second, first]))
+      swapped.adjustments.push(:swapped)
+      swapped.movement += 2
+      calls.push(swapped)
+    }
+  }
+
+  calls
+}
+
+// Any position can go first, either alone or together with the next argument.
+fn dealings(positions: [Int]) -> List<List<List<Int>>> {
+  if positions.is_empty() { return [[]] }
+  var found = List<List<List<Int>>>()
+  for first in positions {
+    for rest in dealings(positions.filter(other => other != first)) {
+      alone: List<Int> = [first]
+      found.push([alone] + rest)
+      if not rest.is_empty() { found.push([alone + rest[0]] + rest[1..]) }
+    }
+  }
+
+  found
+}
+
+fn call_with(values: [(Int, Type)], groups: [List<Int>], returned: Type) -> Call {
+  var call = Call { wanted: returned, widths: groups.map(group => group.size) }
+  for group in reverse groups {
+    parts = group.map(at => values[at].1)
+    argument: Type = if parts.size == 1 { parts[0] } else { :built(:tuple, parts) }
+    call.wanted = :built(:function, [argument, call.wanted])
+  }
+
+  order = groups.flat_map(group => group)
+  var is_regrouped = false
+  for later, second in order {
+    for first in order[..later] {
+      if first > second { call.movement += 1 }
+      are_together = groups.any(group => group.has(first) and group.has(second))
+      if are_together != (values[first].0 == values[second].0) { is_regrouped = true }
+    }
+  }
+
+  if order != order.sorted() { call.adjustments.push(:reordered) }
+  if is_regrouped { call.adjustments.push(:regrouped) }
+  call
+}
