@@ -1,11 +1,13 @@
 // Compares the search with plain versions that share none of its unifying, rearranging or ranking.
 import ./fits { Fit, Group }
 import ./library
+import ./parser
 import ./plain
 import ./samples { Inner, Outer }
 import ./search { search }
 import ./signature
 import ./spelling
+import ./tokens
 import ./types { Type, Variable }
 
 // Whether `pattern` turns into `target` when only the pattern's variables are replaced.
@@ -112,6 +114,20 @@ test "every function is an exact match for its own type" {
   for entry in library.entries {
     expect names(retyped(entry.type), [:exact]).has(entry.full_name())
     expect_agreement(retyped(entry.type))
+  }
+}
+
+test "each function fits a type that's near its own just as in the plain version" (
+  slips: samples.Slips,
+) {
+  for entry in library.entries {
+    typed = samples.misremembered(entry.type, slips)
+    if tokens.split(typed).size > parser.max_tokens { continue }  // The page refuses these.
+    query = signature.parse(typed)
+    fit = fits.best(query.type, entry)
+    expected = plain.search(query.type, [entry])
+    expect (fit is none) == expected.is_empty()
+    if fit is some(closest) { expect_among(closest, expected[0].closest) }
   }
 }
 

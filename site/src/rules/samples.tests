@@ -1,4 +1,6 @@
 // Generated signatures. They use few names, so that the same ones often meet.
+import ./spelling
+import ./types { Type }
 
 pub type Letter = first | second | third
 pub type Leaf = variable(Letter) | blank | int | float | text
@@ -51,4 +53,48 @@ pub fn Outer.write(self, letters: [Text] = usual_letters) -> Text {
     :maybe(x) => "(Maybe {x.write(letters)})"
     :function(x, y) => "({x.write(letters)} -> {y.write(letters)})"
   }
+}
+
+// Random signatures seldom fit a large function, so these start from a function's own type.
+pub type Slip =
+  | fill(variable: u8, value: Inner)
+  | overwrite(argument: u8, value: Leaf)
+  | exchange(first: u8, second: u8)
+  | pack(argument: u8, is_triple: Bool)
+  | open(argument: u8)
+  | swap_result
+
+pub type Slips = List<Slip> where it.size <= 5
+
+// What she might type if she half remembered the function.
+pub fn misremembered(offered: Type, slips: [Slip]) -> Text {
+  var names = spelling.library_names(offered, letters: spelling.latin)
+  var arguments = offered.arguments(), returned = offered.returned()
+  for slip in slips {
+    count = arguments.size
+    match slip {
+      :fill(at, value) if names.size > 0 =>
+        names[names.keys()[Int(at) % names.size]] = value.write(usual_letters)
+      :overwrite(at, value) if count > 0 =>
+        arguments[Int(at) % count] = types.named(value.write(usual_letters))
+      :exchange(first, second) if count > 0 =>
+        arguments.swap(Int(first) % count, Int(second) % count)
+      :pack(at, is_triple) if count > 1 => {
+        start = Int(at) % (count - 1)
+        end = min(start + (if is_triple { 3 } else { 2 }), count)
+        arguments = arguments[..start] + [types.tuple(arguments[start..end])] + arguments[end..]
+      }
+      :open(at) if count > 0 => {
+        start = Int(at) % count
+        :built(:tuple, parts) = arguments[start] else continue
+        arguments = arguments[..start] + parts + arguments[start + 1..]
+      }
+      :swap_result => if returned is :built(:tuple, parts) {
+        returned = types.tuple(parts.reversed())
+      }
+      else => {}
+    }
+  }
+
+  spelling.text(types.function(arguments, returned), names)
 }

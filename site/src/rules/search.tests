@@ -37,6 +37,13 @@ test "merging two variables isn't exact" {
     == "narrower Function.identity (narrowed) α = y, x = y"
 }
 
+test "a function's last variable counts as much as its first" {
+  expect result_for("[(a, b, Int)] -> ([a], [b], [Int])", "List.unzip3")
+    == "general List.unzip3 (specialized) α = a, β = b, γ = Int"
+  expect result_for("(a -> b) -> (c -> a) -> (a, c) -> (b, a)", "Pair.mapBoth")
+    == "general Pair.mapBoth (specialized) α = a, β = b, γ = c, δ = a"
+}
+
 test "a variable is one type, and doesn't contain itself" {
   expect result_for("[Int] -> [Text]", "List.reverse") == "no fit"
   expect result_for("a -> [a]", "Function.identity") == "no fit"
@@ -73,6 +80,54 @@ test "within a group, the smaller replacement wins" {
   expect results("Matrix Int -> Matrix Int") == [
     "general Matrix.transpose (specialized) α = Int",
     "general Function.identity (specialized) α = Matrix Int",
+  ]
+}
+
+// Searches a library of just these types, given backward so that only ranking can put them right.
+fn expect_ranked(typed: Str, best_first: [Text]) {
+  entries = best_first.reversed().map(name => {
+    Entry { module: "Test", name, type: signature.parse(name, owner: :library).type, summary: "" }
+  })
+
+  expect search(signature.parse(typed).type, entries).map(fit => fit.entry.name) == best_first
+}
+
+test "every crossing counts" {
+  expect_ranked("A -> B -> C -> D -> R", [
+    "A -> B -> C -> D -> R", "B -> A -> C -> D -> R", "B -> C -> A -> D -> R",
+    "B -> C -> D -> A -> R", "C -> B -> D -> A -> R", "C -> D -> B -> A -> R",
+    "D -> C -> B -> A -> R",
+  ])
+}
+
+test "a swapped result counts for more than one crossing, and less than three" {
+  expect_ranked("A -> B -> C -> (X, Y)", [
+    "(A, B) -> C -> (X, Y)",
+    "B -> A -> C -> (X, Y)",
+    "A -> B -> C -> (Y, X)",
+    "C -> B -> A -> (X, Y)",
+  ])
+}
+
+test "the group decides, then the adjustments, then the replacements, and then the movement" {
+  expect_ranked("[A] -> B -> c -> R", [
+    "[A] -> B -> c -> R",  // Exact.
+    "[a] -> B -> c -> R",  // More general.
+    "a -> b -> c -> r",    // The same, with larger replacements.
+    "c -> B -> [A] -> R",  // Rearranged, and nothing else.
+    "c -> B -> [a] -> R",  // Two adjustments.
+    "B -> a -> c -> R",    // Less movement, but a larger replacement.
+    "(B, [a]) -> c -> R",  // A smaller replacement, but three adjustments.
+    "[A] -> B -> C -> R",  // Only one adjustment, but narrower.
+  ])
+}
+
+test "ties stay in the library's order" {
+  expect results("[Float] -> Float")[..4] == [
+    "exact Stats.sum ()",
+    "exact Stats.mean ()",
+    "exact Stats.median ()",
+    "exact Stats.deviation ()",
   ]
 }
 
