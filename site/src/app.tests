@@ -1,4 +1,5 @@
 import test_tabs { becomes_true, css, open_tab, role }
+import ./rules/samples
 
 with test_tabs
 
@@ -278,4 +279,27 @@ test "on a phone, a link brings the notation into view" {
   expect tab.bounding_box(css("#notation")).y > 800.0
   tab.click(role(:button, "The notation"))
   expect becomes_true(5s, () => tab.bounding_box(css("#notation")).y < 400.0)
+}
+
+// Each has all 64 tokens. The first two make the largest types, and the last makes many large ones.
+test "replacements that multiply at each variable stay small enough to show" {
+  set_time_limit(120s)
+  typed = each(
+    "T b c d e f g -> T (T a a a a a a) (T b b b b b b) (T c c c c c c) (T d d d d d d) (T e e e e e e) (T f f f f f f f)",
+    samples.chain([4, 4, 5, 5, 5, 5, 5]),
+    samples.chain([2, 2, 2, 2, 2, 2, 2, 2, 2, 3]),
+    "T b c d{" _".repeat(18)} -> T (T a a a a a) (T b b b b) (T c c c c){" d".repeat(18)}",
+  )
+  tab = open_tab("/")
+  tab.type("Type signature", typed)
+  tab.click("Show narrower functions")
+  expect tab.texts(css("article h3")) == ["Function.identity"]
+  expect tab.count(css("article *")) < 5000
+  expect tab.texts(css(".replacements li"))[0].ends_with("…")
+  expect not tab.texts(css(".replacements li"))[1].ends_with("…")
+
+  tab.click("Show the steps for Function.identity")
+  expect tab.count(css("dialog *")) < 15_000
+  expect tab.count(css(".focus")) == tab.count(css(".move")) - 1
+  expect tab.is_visible("The two types are the same.")
 }

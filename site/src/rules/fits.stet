@@ -120,7 +120,7 @@ pub fn Fit.replacements(self) -> List<Replacement> {
 pub fn Fit.rank(self) -> (Int, Int, Int, Int) {
   replaced_size = @replacements()
     .filter(replacement => replacement.variable.owner != :blank)
-    .sum(replacement => replacement.value.nested().size)
+    .sum(replacement => replacement.value.size())
   (Int(@group()), @adjustments.size, replaced_size, @movement())
 }
 

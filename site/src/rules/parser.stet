@@ -7,7 +7,7 @@ import ./tokens { Token }
 import ./types { Owner, Type, Variable }
 import ./vocabulary
 
-// Replacements can double in size with each variable, so a longer signature could freeze the page.
+// Each variable can multiply a replacement's size, so a longer signature could freeze the page.
 pub const max_tokens = 64
 
 // `at` is the position of the token to blame, or the number of tokens if some are missing.

@@ -98,3 +98,14 @@ pub fn misremembered(offered: Type, slips: [Slip]) -> Text {
 
   spelling.text(types.function(arguments, returned), names)
 }
+
+// Making its two sides the same gives each variable as many of the one before as `factors` says.
+pub fn chain(factors: [Int]) -> Text {
+  var taken = "T", returned = "T"
+  for at, factor in factors {
+    taken.add(" v{at + 1}")
+    returned.add(" (T{" v{at}".repeat(factor)})")
+  }
+
+  "{taken} -> {returned}"
+}

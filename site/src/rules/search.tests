@@ -135,7 +135,7 @@ test "functions on graphs come before those that take anything, whatever fills t
   expect results("Graph Paper -> _")[..8].all(line => line.starts_with("general Graph."))
 }
 
-test "replacements that double at each variable stay small enough to show" {
+test "replacements that double at each variable are worked out in full" {
   query =
     signature.parse("(b,c,d,e,f,g,h,i,j,k)->(a->a,b->b,c->c,d->d,e->e,f->f,g->g,h->h,i->i,j->j)")
   [fit] = search(query.type, library.entries) else panic("only identity should unify")

@@ -72,13 +72,38 @@ fn bracketed(open: Str, inner: [Slot], close: Str) -> List<Slot> {
   [Slot.span(:sign(open))] + inner + [Slot.span(:sign(close))]
 }
 
-pub fn spans(whole: Type, place: Place = :free) -> List<Span> {
+pub fn spans(whole: Type) -> List<Span> {
+  var written = List<Span>()
+  write(edit written, whole, :free, Int.max_value())
+  written
+}
+
+// Any type that she can write has fewer spans than this. But each replacement can multiply a type's
+// size, so that one from a short signature can have over 100,000.
+pub const max_spans = 200
+
+pub const ellipsis = Span.sign("…")
+
+// As much of a type as is drawn.
+pub fn excerpt(whole: Type, place: Place = :free) -> List<Span> {
+  claim result.size <= max_spans
+
+  var written = List<Span>()
+  write(edit written, whole, place, max_spans)
+  if written.size <= max_spans { written } else { written[..max_spans - 1] + [ellipsis] }
+}
+
+// Stops once there are more spans than `limit`.
+fn write(edit written: List<Span>, whole: Type, place: Place, limit: Int) {
   match whole {
-    :variable(variable) => [:variable(variable)]
-    :built(former, parts) => slots(former, parts.size, place).flat_map(slot => match slot {
-      :part(at, inner_place) => spans(parts[at], place: inner_place)
-      :span(span) => [span]
-    })
+    :variable(variable) => written.push(:variable(variable))
+    :built(former, parts) => for slot in slots(former, parts.size, place) {
+      if written.size > limit { return }
+      match slot {
+        :part(at, inner_place) => write(edit written, parts[at], inner_place, limit)
+        :span(span) => written.push(span)
+      }
+    }
   }
 }
 

@@ -1,3 +1,4 @@
+import ./parser
 import ./plain
 import ./samples
 
@@ -32,4 +33,21 @@ test "no two variables in a match share a name, even if she types in Greek" {
   offered = signature.parse("x -> y", owner: :library).type
   names = names_for_match(signature.parse("α -> _ -> _1 -> _"), offered)
   expect names.values() == ["α", "_1'", "_1", "_2", "α'", "β"]
+}
+
+test "a type that she can write is drawn whole" {
+  last = parser.max_tokens - 1
+  typed =
+    each("T{" a".repeat(last)}", "T{" (List a)".repeat(last / 4)}", "a{"->a".repeat(last / 2)}")
+  whole = signature.parse(typed).type
+  expect excerpt(whole) == spans(whole)
+}
+
+test "a type is cut only past 200 spans, and then ends with an ellipsis" {
+  (int, unit) = (types.named("Int"), types.tuple([]))
+  longest: Type = :built(:named("T"), List.filled(98, int) + [unit])
+  expect spans(longest).size == 200 and excerpt(longest) == spans(longest)
+
+  longer: Type = :built(:named("T"), List.filled(100, int))
+  expect spans(longer).size == 201 and excerpt(longer) == spans(longer)[..199] + [Span.sign("…")]
 }

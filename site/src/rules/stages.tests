@@ -1,3 +1,4 @@
+import ./library
 import ./samples { Outer }
 import ./signature
 
@@ -19,4 +20,27 @@ test "the lined-up rows spell out the two types" (hers: Outer, its: Outer) {
   columns = replay(wanted, offered)[0].columns
   expect columns.flat_map(column => column.wanted) == spelling.spans(wanted)
   expect columns.flat_map(column => column.offered) == spelling.spans(offered)
+}
+
+test "however large the types grow, each stage shows the difference that its move is about" {
+  :built(_, [left, right]) = signature.parse(samples.chain([2, 2, 2, 2, 2, 2, 2, 2, 2, 3])).type
+    else panic("it's a function")
+  all = replay(left, right)
+  expect all.size == 11 and all[10].move == :finish and all[10].focus() is none
+  for stage in all[..10] {
+    (:replace(step), some(at)) = (stage.move, stage.focus()) else panic("each is a replacement")
+    expect stage.columns[at].wanted == [Span.variable(step.variable)]
+    expect stage.columns[at].offered == excerpt(step.value, place: :after_name)
+  }
+
+  expect all[8].columns.map(column => column.wanted == [ellipsis]) == [true, false, true]
+}
+
+test "the longest signature is lined up whole with every function" {
+  wanted = signature.parse("T{" a".repeat(61)} -> _").type
+  for entry in library.entries {
+    columns = replay(wanted, entry.type)[0].columns
+    expect columns.flat_map(column => column.wanted) == spelling.spans(wanted)
+    expect columns.flat_map(column => column.offered) == spelling.spans(entry.type)
+  }
 }

@@ -42,6 +42,11 @@ pub fn Type.nested(self) -> List<Type> {
   [self] + parts.flat_map(part => part.nested())
 }
 
+// How many variables, names, lists, tuples and arrows it has.
+pub fn Type.size(self) -> Int {
+  if self is :built(_, parts) { 1 + parts.sum(part => part.size()) } else { 1 }
+}
+
 // Each variable once, in the order that they first appear.
 pub fn Type.variables(self) -> List<Variable> {
   var found = List<Variable>()

@@ -4,13 +4,13 @@ import ../rules/spelling { Names, Span }
 import ../rules/types { Type }
 
 pub view TypeText(whole: Type, names: Names) {
-  <Spans spans={spelling.spans(whole)} names={names}/>
+  <Spans spans={spelling.excerpt(whole)} names={names}/>
 }
 
 pub view ReplacementText(replacement: Replacement, names: Names) {
   start: List<Span> = [:variable(replacement.variable), :sign(" = ")]
 
-  <Spans spans={start + spelling.spans(replacement.value)} names={names}/>
+  <Spans spans={start + spelling.excerpt(replacement.value)} names={names}/>
 }
 
 pub view Spans(spans: [Span], names: Names) {

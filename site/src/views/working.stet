@@ -50,7 +50,7 @@ view LinedUp(stage: Stage, names: Names) {
   <div class="lined-up">
     <div class="column eyebrow"><span>"Yours"</span><span>"Library"</span></div>
     for at, column in stage.columns key at {
-      <div class="column" class.differs={column.differs()} class.focus={focus == at}>
+      <div class="column" class.differs={column.differs} class.focus={focus == at}>
         <Spans spans={column.wanted} names={names}/>
         <Spans spans={column.offered} names={names}/>
       </div>
