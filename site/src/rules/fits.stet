@@ -2,7 +2,7 @@
 import ./arrangements { Arrangement }
 import ./lemmas { has_no_cycle, solves }
 import ./library { Entry }
-import ./replacing { Replacement, applied, apply, occurs }
+import ./replacing { Replacement, applied, apply, filled_in, occurs }
 import ./types { Type, Variable }
 import ./unification { unify }
 
@@ -110,9 +110,16 @@ pub fn Fit.replacements(self) -> List<Replacement> {
       and not occurs(shown.variable, shown.value)
   }
 
-  (@entry.type.variables() + @wanted.variables().sorted_by(variable => variable.number))
+  // None is left out, so those that are shown are enough to make the two types the same.
+  claim filled_in(@wanted, result) == applied(@wanted, @steps)
+  claim filled_in(@entry.type, result) == filled_in(@wanted, result)
+
+  found = (@entry.type.variables() + @wanted.variables().sorted_by(variable => variable.number))
     .map(variable => Replacement { variable, value: apply(:variable(variable), @steps) })
     .filter(replacement => replacement.value != :variable(replacement.variable))
+  proof lemmas.variables_decide_the_whole(@wanted, found, @steps)
+  proof lemmas.variables_decide_the_whole(@entry.type, found, @steps)
+  found
 }
 
 // Lower is better. Within a group, fewer adjustments win, then smaller replacements, and then less

@@ -1,5 +1,5 @@
 // The facts about replacement that the proof of unification stands on. None of this is compiled.
-import ./replacing { Replacement, applied, occurs, replaced }
+import ./replacing { Replacement, applied, filled_in, occurs, replaced }
 import ./types { Former, Type, Variable }
 
 pub spec fn weight(whole: Type) -> Int {
@@ -113,4 +113,23 @@ pub proof fn rules_out_cycles(steps: [Replacement]) {
 pub proof fn unnamed_is_kept(variable: Variable, steps: [Replacement]) {
   require every step in steps { step.variable != variable }
   claim applied(:variable(variable), steps) == :variable(variable)
+}
+
+pub proof fn variables_decide_the_whole(whole: Type, shown: [Replacement], steps: [Replacement]) {
+  require every each in shown { each.value == applied(:variable(each.variable), steps) }
+  require every variable: Variable {
+    if occurs(variable, whole) and applied(:variable(variable), steps) != :variable(variable) {
+      any each in shown { each.variable == variable }
+    }
+  }
+
+  claim filled_in(whole, shown) == applied(whole, steps)
+
+  if whole is :built(former, parts) {
+    prove every part in parts { filled_in(part, shown) == applied(part, steps) } by {
+      variables_decide_the_whole(part, shown, steps)
+    }
+
+    applies_to_parts(former, parts, steps)
+  }
 }

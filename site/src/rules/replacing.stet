@@ -25,6 +25,14 @@ pub spec fn applied(whole: Type, steps: [Replacement]) -> Type {
   replaced(applied(whole, steps[..steps.size - 1]), last)
 }
 
+// The replacements are all made at once, as a person would who read them off the page.
+pub spec fn filled_in(whole: Type, shown: [Replacement]) -> Type {
+  match whole {
+    :variable(variable) => shown.first_where(each => each.variable == variable)?.value else whole
+    :built(former, parts) => :built(former, parts.map(part => filled_in(part, shown)))
+  }
+}
+
 pub fn contains(whole: Type, variable: Variable) -> Bool {
   claim result == occurs(variable, whole)
 

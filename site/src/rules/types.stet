@@ -1,4 +1,5 @@
 // The types that people search by, and that the library's functions have.
+import ./replacing { occurs }
 
 // A variable is one that the person named, a blank that she left, or one of a library function's.
 // So her `a` can never be mistaken for a function's `a`.
@@ -38,6 +39,8 @@ pub fn Type.returned(self) -> Type {
 
 // This type and every type inside it, from left to right.
 pub fn Type.nested(self) -> List<Type> {
+  claim every variable: Variable { result.has(:variable(variable)) == occurs(variable, self) }
+
   :built(_, parts) = self else return [self]
   [self] + parts.flat_map(part => part.nested())
 }
@@ -49,8 +52,16 @@ pub fn Type.size(self) -> Int {
 
 // Each variable once, in the order that they first appear.
 pub fn Type.variables(self) -> List<Variable> {
+  claim every variable: Variable { result.has(variable) == occurs(variable, self) }
+  claim every later in 0..result.size {
+    every earlier in 0..later { result[earlier] != result[later] }
+  }
+
   var found = List<Variable>()
-  for inner in @nested() {
+  all = @nested()
+  for at, inner in all {
+    invariant every known: Variable { found.has(known) == all[..at].has(:variable(known)) }
+
     if inner is :variable(variable) and not found.has(variable) { found.push(variable) }
   }
 
