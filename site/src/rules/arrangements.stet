@@ -43,9 +43,15 @@ pub fn Arrangement.crossings(self) -> Int {
 
 pub fn Arrangement.regroups(self) -> Bool { @passed.any(group => not @given.has(group.sorted())) }
 
+pub fn Arrangement.changes_anything(self) -> Bool {
+  @swaps_result or @crossings() > 0 or @regroups()
+}
+
 // Every arrangement that's worth trying on `offered`, apart from the one that she wrote. A tuple is
 // only made or swapped where `offered` has one, or `a -> Text` would fit any number of arguments.
 pub fn all(query: Type, offered: Type) -> List<Arrangement> {
+  claim every way in result { way.changes_anything() }
+
   can_swap =
     query.returned() is :built(:tuple, [_, _]) and offered.returned() is :built(:tuple, [_, _])
   var found = List<Arrangement>()
@@ -61,7 +67,7 @@ pub fn all(query: Type, offered: Type) -> List<Arrangement> {
         returned: query.returned(),
       }
 
-      if passed != given { found.push(plain) }
+      if plain.changes_anything() { found.push(plain) }
       if can_swap { found.push(Arrangement { ..plain, swaps_result: true }) }
     }
   }

@@ -2,6 +2,7 @@
 import ./arrangements { Arrangement }
 import ./lemmas { has_no_cycle, solves }
 import ./library { Entry }
+import ./meanings { covers, is_exact, keeps_her_variables, only_renames }
 import ./replacing { Replacement, applied, apply, filled_in, occurs }
 import ./types { Type, Variable }
 import ./unification { unify }
@@ -30,11 +31,12 @@ pub type Fit {
   claim solves(@steps, @wanted, @entry.type) and has_no_cycle(@steps)
   // She's always told if one of her own variables had to be replaced.
   claim @adjustments.has(:narrowed) or keeps_her_variables(@steps)
+  // So is she if the function's variables are more than renamed, or anything is rearranged.
+  claim @adjustments.has(:specialized) == not only_renames(@steps, @entry.type)
+  claim moves_values(@adjustments) == (@arrangement is not none)
 
-spec fn keeps_her_variables(steps: [Replacement]) -> Bool {
-  every variable: Variable {
-    if variable.owner == :person { applied(:variable(variable), steps) == :variable(variable) }
-  }
+spec fn moves_values(adjustments: [Adjustment]) -> Bool {
+  adjustments.has(:reordered) or adjustments.has(:regrouped) or adjustments.has(:swapped)
 }
 
 // Finds the closest fit among all the arrangements.
@@ -46,6 +48,21 @@ pub fn best(query: Type, entry: Entry) -> Fit? {
   // A function isn't missed if any replacements could make it fit as she wrote it.
   claim every solution: List<Replacement> {
     if solves(solution, query, entry.type) { result is not none }
+  }
+
+  // A function is called exact or more general only if its type is.
+  claim if result is some(fit) and fit.group() == :exact { is_exact(fit.steps, query, entry.type) }
+  claim if result is some(fit) and fit.group() == :general { covers(fit.steps, query, entry.type) }
+
+  // And it's never put in a lower group, if any replacements would earn it one of those.
+  claim every solution: List<Replacement> {
+    if is_exact(solution, query, entry.type) { result is some(fit) and fit.group() == :exact }
+  }
+
+  claim every solution: List<Replacement> {
+    if covers(solution, query, entry.type) {
+      result is some(fit) and fit.group() is :exact | :general
+    }
   }
 
   var closest = attempt(query, entry, none)
@@ -60,10 +77,42 @@ pub fn best(query: Type, entry: Entry) -> Fit? {
 }
 
 fn attempt(wanted: Type, entry: Entry, arrangement: read Arrangement?) -> Fit? {
-  claim if result is some(fit) { fit.entry == entry and fit.wanted == wanted }
+  proved require if arrangement is some(way) { way.changes_anything() }
+  claim if result is some(fit) {
+    fit.entry == entry and fit.wanted == wanted and fit.arrangement == arrangement
+  }
+
+  // Neither of these labels is given if other replacements could have done without it.
+  claim every solution: List<Replacement> {
+    if solves(solution, wanted, entry.type) and only_renames(solution, entry.type) {
+      result is some(fit) and not fit.adjustments.has(:specialized)
+    }
+  }
+
+  claim every solution: List<Replacement> {
+    if covers(solution, wanted, entry.type) {
+      result is some(fit) and not fit.adjustments.has(:narrowed)
+    }
+  }
 
   found = unify(wanted, entry.type)
   if found.conflict is not none { return none }
+
+  prove every solution: List<Replacement> {
+    if solves(solution, wanted, entry.type) and only_renames(solution, entry.type) {
+      only_renames(found.steps, entry.type)
+    }
+  } by {
+    meanings.specializing_is_forced(found.steps, solution, entry.type)
+  }
+
+  prove every solution: List<Replacement> {
+    if covers(solution, wanted, entry.type) {
+      every step in found.steps { step.variable.owner != :person }
+    }
+  } by {
+    meanings.narrowing_is_forced(found.steps, solution)
+  }
 
   var adjustments = List<Adjustment>()
   if specializes(found.steps, entry.type) { adjustments.push(:specialized) }
@@ -90,6 +139,8 @@ fn attempt(wanted: Type, entry: Entry, arrangement: read Arrangement?) -> Fit? {
 
 // Giving each variable a different variable only renames them. Anything else specializes the type.
 fn specializes(steps: [Replacement], offered: Type) -> Bool {
+  claim result == not only_renames(steps, offered)
+
   values = offered.variables().map(variable => apply(:variable(variable), steps))
   values.any(value => value is :built(_, _) or values.count(other => other == value) > 1)
 }
@@ -97,6 +148,7 @@ fn specializes(steps: [Replacement], offered: Type) -> Bool {
 pub fn Fit.group(self) -> Group {
   claim (result == :exact) == @adjustments.is_empty()
   claim (result == :narrower) == @adjustments.has(:narrowed)
+  claim if result != :narrower { (result == :rearranged) == (@arrangement is not none) }
 
   if @adjustments.has(:narrowed) { return :narrower }
   if @adjustments.any(adjustment => adjustment != :specialized) { return :rearranged }

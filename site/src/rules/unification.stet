@@ -21,6 +21,8 @@ pub fn unify(left: Type, right: Type) -> Unification {
     if solves(solution, left, right) { allows(result, solution) }
   }
 
+  claim every step in result.steps { spares_hers(step) }
+
   found = unify_types(left, right)
   prove if found.conflict is none { has_no_cycle(found.steps) } by {
     lemmas.rules_out_cycles(found.steps)
@@ -33,7 +35,17 @@ spec fn allows(found: Unification, solution: [Replacement]) -> Bool {
   found.conflict is none and respects(solution, found.steps)
 }
 
+// One of her variables never gives way to a blank or to a function's variable.
+pub spec fn spares_hers(step: Replacement) -> Bool {
+  if step.variable.owner == :person and step.value is :variable(other) {
+    other.owner == :person and other != step.variable
+  } else {
+    true
+  }
+}
+
 fn unify_types(left: Type, right: Type) -> Unification {
+  claim every step in result.steps { spares_hers(step) }
   claim if result.conflict is none { solves(result.steps, left, right) }
   claim every solution: List<Replacement> {
     if solves(solution, left, right) { allows(result, solution) }
@@ -78,6 +90,10 @@ spec fn solves_parts(solution: [Replacement], lefts: [Type], rights: [Type], cou
 fn gives_way(first: Variable, second: Variable) -> Bool { Int(first.owner) > Int(second.owner) }
 
 fn replace_with(variable: Variable, value: Type) -> Unification {
+  claim every made in result.steps {
+    made == Replacement { variable, value } and value != :variable(variable)
+  }
+
   claim if result.conflict is none { solves(result.steps, :variable(variable), value) }
   claim every solution: List<Replacement> {
     if solves(solution, :variable(variable), value) { allows(result, solution) }
@@ -102,6 +118,7 @@ fn replace_with(variable: Variable, value: Type) -> Unification {
 // Each pair of parts is unified with the earlier pairs' replacements already made.
 fn unify_parts(lefts: [Type], rights: [Type]) -> Unification {
   proved require lefts.size == rights.size
+  claim every step in result.steps { spares_hers(step) }
   claim if result.conflict is none { solves_parts(result.steps, lefts, rights, lefts.size) }
   claim every solution: List<Replacement> {
     if solves_parts(solution, lefts, rights, lefts.size) { allows(result, solution) }
