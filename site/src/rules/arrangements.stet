@@ -34,7 +34,14 @@ pub fn Arrangement.wanted(self) -> Type {
 }
 
 // How many pairs of values change places.
+pub spec fn crossed_pairs(passed: Grouping) -> Int {
+  order = passed.flat_map(group => group)
+  range_list(0, order.size).sum(at => order[..at].count(earlier => earlier > order[at]))
+}
+
 pub fn Arrangement.crossings(self) -> Int {
+  claim result == crossed_pairs(@passed)
+
   order = @passed.flat_map(group => group)
   var total = 0
   for at, value in order { total += order[..at].count(earlier => earlier > value) }

@@ -1,6 +1,6 @@
 // Whether one function fits a signature, and what has to be adjusted so that it does.
-import ./arrangements { Arrangement }
-import ./lemmas { has_no_cycle, solves }
+import ./arrangements { Arrangement, crossed_pairs }
+import ./lemmas { has_no_cycle, solves, weight }
 import ./library { Entry }
 import ./meanings { covers, is_exact, keeps_her_variables, only_renames }
 import ./replacing { Replacement, applied, apply, filled_in, occurs }
@@ -42,7 +42,8 @@ spec fn moves_values(adjustments: [Adjustment]) -> Bool {
 // Finds the closest fit among all the arrangements.
 pub fn best(query: Type, entry: Entry) -> Fit? {
   claim if result is some(fit) {
-    fit.entry == entry and (fit.arrangement is not none or fit.wanted == query)
+    fit.entry == entry
+      and fit.wanted == if fit.arrangement is some(way) { way.wanted() } else { query }
   }
 
   // A function isn't missed if any replacements could make it fit as she wrote it.
@@ -65,15 +66,27 @@ pub fn best(query: Type, entry: Entry) -> Fit? {
     }
   }
 
+  // If it doesn't fit as she wrote it, then none of the arrangements fits more closely.
+  claim (result is some(fit) and fit.group() is :exact | :general)
+    or every way in arrangements.all(query, entry.type) { is_as_close(result, way, entry) }
+
   var closest = attempt(query, entry, none)
   if closest is some(fit) and fit.group() != :narrower { return closest }
-  for arrangement in arrangements.all(query, entry.type) {
+  ways = arrangements.all(query, entry.type)
+  for at, arrangement in ways {
+    invariant every done in 0..at { is_as_close(closest, ways[done], entry) }
+
     fit = attempt(arrangement.wanted(), entry, arrangement) else continue
     if closest is some(known) and known.rank() <= fit.rank() { continue }
     closest = fit
   }
 
   closest
+}
+
+spec fn is_as_close(chosen: Fit?, way: Arrangement, entry: Entry) -> Bool {
+  other = attempt(way.wanted(), entry, way) else return true
+  chosen is some(fit) and fit.rank() <= other.rank()
 }
 
 fn attempt(wanted: Type, entry: Entry, arrangement: read Arrangement?) -> Fit? {
@@ -177,6 +190,23 @@ pub fn Fit.replacements(self) -> List<Replacement> {
 // Lower is better. Within a group, fewer adjustments win, then smaller replacements, and then less
 // movement. She doesn't mind what fills a blank, so that isn't counted.
 pub fn Fit.rank(self) -> (Int, Int, Int, Int) {
+  claim result.0 == match @group() {
+    :exact => 0
+    :general => 1
+    :rearranged => 2
+    :narrower => 3
+  }
+
+  claim result.1 == @adjustments.size
+  claim result.2 == @replacements()
+    .sum(shown => if shown.variable.owner == :blank { 0 } else { weight(shown.value) })
+  claim result.3
+    == if @arrangement is some(way) {
+      crossed_pairs(way.passed) + 2 * Int(way.swaps_result)
+    } else {
+      0
+    }
+
   replaced_size = @replacements()
     .filter(replacement => replacement.variable.owner != :blank)
     .sum(replacement => replacement.value.size())

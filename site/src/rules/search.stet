@@ -12,10 +12,19 @@ pub spec fn has_exact_first(found: [Fit]) -> Bool {
   }
 }
 
+pub spec fn has_closest_first(found: [Fit]) -> Bool {
+  every later in 0..found.size {
+    every earlier in 0..later { found[earlier].rank() <= found[later].rank() }
+  }
+}
+
 // The sort is stable, so ties stay in the library's order.
 pub fn search(query: Type, entries: [Entry]) -> List<Fit> {
-  claim is_permutation(result, entries.filter_map(entry => fits.best(query, entry)))
+  spec in_library_order = entries.filter_map(entry => fits.best(query, entry))
+  claim is_permutation(result, in_library_order)
   claim has_exact_first(result)
+  claim has_closest_first(result)
+  claim keeps_ties(result, in_library_order, (first, second) => first.rank() < second.rank())
 
   entries.filter_map(entry => fits.best(query, entry)).sorted_by(fit => fit.rank())
 }

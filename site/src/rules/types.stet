@@ -1,4 +1,5 @@
 // The types that people search by, and that the library's functions have.
+import ./lemmas { weight }
 import ./replacing { occurs }
 
 // A variable is one that the person named, a blank that she left, or one of a library function's.
@@ -47,6 +48,8 @@ pub fn Type.nested(self) -> List<Type> {
 
 // How many variables, names, lists, tuples and arrows it has.
 pub fn Type.size(self) -> Int {
+  claim result == weight(self)
+
   if self is :built(_, parts) { 1 + parts.sum(part => part.size()) } else { 1 }
 }
 
