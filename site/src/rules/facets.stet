@@ -59,15 +59,26 @@ fn Filters.passes(self, facet: Facet, fit: Fit) -> Bool {
     or @ticked.any(choice => choice.facet() == facet and choice.admits(fit))
 }
 
+spec fn is_asked_for(fit: Fit, ticked: [Choice]) -> Bool {
+  has_module =
+    ticked.all(choice => choice is not :module(_)) or ticked.has(:module(fit.entry.module))
+  has_adjustment = ticked.all(choice => choice is :module(_))
+    or (fit.adjustments.is_empty() and ticked.has(:unadjusted))
+    or any adjustment in fit.adjustments { ticked.has(:needs(adjustment)) }
+  has_module and has_adjustment
+}
+
 pub fn Filters.keep(self, found: [Fit]) -> List<Fit> {
   claim if has_exact_first(found) { has_exact_first(result) }
   claim if @ticked.is_empty() { result == found }
+  claim result == found.filter(fit => is_asked_for(fit, @ticked))
 
   found.filter(fit => @passes(:adjustment, fit) and @passes(:module, fit))
 }
 
 pub fn without_narrower(found: [Fit]) -> List<Fit> {
   claim if has_exact_first(found) { has_exact_first(result) }
+  claim result == found.filter(fit => not fit.adjustments.has(:narrowed))
 
   found.filter(fit => fit.group() != :narrower)
 }
