@@ -58,6 +58,8 @@ pub fn suggestions(query: Signature, already_found: [Text]) -> List<Suggestion> 
       finds: names_found_by(changed).filter(name => not already_found.has(name)),
     })
     .filter(suggestion => not suggestion.finds.is_empty())
+    // The change may take it past the limit on length.
+    .filter(suggestion => signature.reading_of(suggestion.signature) is :understood(_))
 }
 
 fn names_found_by(query: Type) -> List<Text> {
