@@ -1,4 +1,6 @@
 import test_tabs { becomes_true, css, open_tab, role }
+import ./rules/library
+import ./rules/plain
 import ./rules/samples
 
 with test_tabs
@@ -21,6 +23,35 @@ test "renaming changes only the names in the replacements" {
   tab.type("Type signature", "[gene] -> [a] -> [(gene, a)]")
   expect tab.texts(css("article h3")) == before
   expect tab.texts(css(".replacements li"))[..2] == ["α = gene", "β = a"]
+}
+
+test "a card shows every replacement, for the function's variables, hers and her blanks" {
+  tab = open_tab("/?narrower=true")
+  tab.type("Type signature", "[(a, b, Int)] -> ([a], [b], [Int])")
+  expect tab.texts(css("hgroup h2")) == ["More general 1"]
+  expect tab.texts(css("article h3")) == ["List.unzip3"]
+  expect tab.texts(css(".replacements li")) == ["α = a", "β = b", "γ = Int"]
+
+  tab.type("Type signature", "[(Text, b, Int)] -> (_, [Bool], _)")
+  expect tab.texts(css("hgroup h2")) == ["Narrower 1"]
+  expect tab.texts(css(".replacements li"))
+    == ["α = Text", "β = Bool", "γ = Int", "b = Bool", "_1 = [Text]", "_2 = [Int]"]
+}
+
+test "a long list is drawn whole, in the plain version's groups and order" {
+  typed = "[a] -> _ -> _"
+  expected = plain.search(signature.parse(typed).type, library.entries)
+  tab = open_tab("/?narrower=true")
+  tab.type("Type signature", typed)
+  expect tab.texts(css("article h3")) == expected.map(each => each.entry.full_name())
+
+  counts = List.filled_by(4, group => expected.count(each => each.closest[0].rank.0 == group))
+  expect tab.texts(css("hgroup h2")) == [
+    "Exact {counts[0]}",
+    "More general {counts[1]}",
+    "Rearranged {counts[2]}",
+    "Narrower {counts[3]}",
+  ]
 }
 
 test "the signature is read back in words, or its mistake is marked" {

@@ -35,6 +35,20 @@ test "names don't matter, but which variables are the same does" {
   expect parse("_ -> _").type.variables().size == 2
 }
 
+// The proof about renaming starts from words, so these are names that could be cut or read wrongly.
+const awkward_names: List<Text> = [
+  "a", "ab", "aB", "a1", "a'", "a_", "_a", "__", "_1", "'a", "int", "maybe", "list", "α", "α'", "ß",
+  "é", "e\u{301}", "名前", "סוג", "{"long".repeat(100)}1", "{"long".repeat(100)}2",
+]
+
+test "any two names are read as two variables, with or without spaces round them" {
+  for x in awkward_names {
+    for y in awkward_names.filter(name => name != x) {
+      expect are_same("{x}->Map {y} {x}→[({x},_,{y})]->{y}", "a -> Map b a -> [(a, _, b)] -> b")
+    }
+  }
+}
+
 test "a mistake is pointed out" {
   expect complaint("[a] ->") == "[a] ->«» A type is missing here, such as Int, [a] or _."
   expect complaint("(α, β] → α") == "(α, β«]» → α Expected a closing ) here."
