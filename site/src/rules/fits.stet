@@ -124,6 +124,7 @@ fn attempt(wanted: Type, entry: Entry, arrangement: read Arrangement?) -> Fit? {
       every step in found.steps { step.variable.owner != :person }
     }
   } by {
+    // The prover can do without this, but it's the reason.
     meanings.narrowing_is_forced(found.steps, solution)
   }
 

@@ -62,6 +62,4 @@ pub proof fn narrowing_is_forced(steps: [Replacement], solution: [Replacement]) 
 
 proof fn stays_built(whole: Type, steps: [Replacement]) {
   claim if whole is :built(_, _) { applied(whole, steps) is :built(_, _) }
-
-  if whole is :built(former, parts) { lemmas.applies_to_parts(former, parts, steps) }
 }
