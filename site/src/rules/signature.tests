@@ -73,3 +73,10 @@ test "the limit on length also limits nesting" {
 test "any text is read or refused, and none of it is lost" (text: Text) {
   _ = parse(text) catch e { expect "{e.before}{e.blamed}{e.after}" == text }
 }
+
+test "a whole document that's pasted by mistake is refused without delay" {
+  set_time_limit(30s)
+  pasted = List.filled_by(200_000, at => "word{at}").join(" ")
+  :mistaken(mistake) = reading_of(pasted) else panic("it's too long to be read")
+  expect mistake.blamed == "word64" and mistake.message.starts_with("That's too long.")
+}
