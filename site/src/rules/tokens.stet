@@ -1,5 +1,6 @@
 // Cuts a signature into words, and turns those into tokens in which variables have no names.
 import unicode
+import ./parser { max_tokens }
 
 // `start` counts bytes from the beginning of the signature.
 pub data Word { text: Text, start: Int }
@@ -57,7 +58,12 @@ fn token(word: Str, words: [Text]) -> Token {
   :sign(if word == "→" { "->" } else { word })
 }
 
-pub fn of(words: [Text]) -> List<Token> { words.map(word => token(word, words)) }
+pub fn of(words: [Text]) -> List<Token> {
+  // Each variable is looked for among all the words, which would take minutes for a long text.
+  proved require words.size <= max_tokens
+
+  words.map(word => token(word, words))
+}
 
 // Only the variables' names differ, and two of them are the same now just if they were before.
 pub spec fn is_renaming(before: [Text], after: [Text]) -> Bool {
@@ -71,6 +77,6 @@ pub spec fn is_renaming(before: [Text], after: [Text]) -> Bool {
 }
 
 pub proof fn renaming_keeps_the_tokens(before: [Text], after: [Text]) {
-  require is_renaming(before, after)
+  require is_renaming(before, after) and before.size <= max_tokens
   claim of(before) == of(after)
 }
