@@ -1,6 +1,5 @@
 import ./fits
 import ./library
-import ./parser
 import ./samples
 import ./signature
 import ./tokens
@@ -51,7 +50,7 @@ test "the line takes her arguments, and passes each value once as the function n
 ) {
   for entry in library.entries {
     typed = samples.misremembered(entry.type, slips)
-    if tokens.split(typed).size > parser.max_tokens { continue }  // The page refuses these.
+    if tokens.split(typed).size > tokens.max_tokens { continue }  // The page refuses these.
     query = signature.parse(typed).type
     fit = fits.best(query, entry) else continue
     way = fit.arrangement else continue

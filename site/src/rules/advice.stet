@@ -2,10 +2,10 @@
 import ./arrangements
 import ./facets
 import ./library
-import ./parser
 import ./search { search }
 import ./signature { Signature }
 import ./spelling
+import ./tokens
 import ./types { Type, Variable }
 import ./vocabulary
 
@@ -46,7 +46,7 @@ fn capitalized(name: Str) -> Text {
 pub data Suggestion { reason: Text, signature: Text, finds: List<Text> }
 
 // No blank that she types can have this number.
-const new_blank = Variable { owner: :blank, number: parser.max_tokens }
+const new_blank = Variable { owner: :blank, number: tokens.max_tokens }
 
 pub fn suggestions(query: Signature, already_found: [Text]) -> List<Suggestion> {
   var names = spelling.names_as_typed(query)

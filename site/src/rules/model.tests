@@ -1,7 +1,6 @@
 // Compares the search with plain versions that share none of its unifying, rearranging or ranking.
 import ./fits { Fit, Group }
 import ./library
-import ./parser
 import ./plain
 import ./samples { Inner, Outer }
 import ./search { search }
@@ -122,7 +121,7 @@ test "each function fits a type that's near its own just as in the plain version
 ) {
   for entry in library.entries {
     typed = samples.misremembered(entry.type, slips)
-    if tokens.split(typed).size > parser.max_tokens { continue }  // The page refuses these.
+    if tokens.split(typed).size > tokens.max_tokens { continue }  // The page refuses these.
     query = signature.parse(typed)
     fit = fits.best(query.type, entry)
     expected = plain.search(query.type, [entry])

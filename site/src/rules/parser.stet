@@ -3,12 +3,9 @@
 //     type    = applied, or applied -> type
 //     applied = a type's name and then its parts, each an atom, or just an atom
 //     atom    = a variable, _, a type's name, [type], or (type, type, …)
-import ./tokens { Token }
+import ./tokens { Token, max_tokens }
 import ./types { Owner, Type, Variable }
 import ./vocabulary
-
-// Each variable can multiply a replacement's size, so a longer signature could freeze the page.
-pub const max_tokens = 64
 
 // `at` is the position of the token to blame, or the number of tokens if some are missing.
 pub data Unreadable { at: Int, message: Text }
@@ -16,12 +13,8 @@ pub data Unreadable { at: Int, message: Text }
 type Parser { tokens: [Token], owner: Owner, at: Int = 0 }
 
 pub fn parse(all: [Token], owner: Owner) -> Type fails Unreadable {
-  if all.size > max_tokens {
-    fail Unreadable {
-      at: max_tokens,
-      message: "That's too long. A signature can have {max_tokens} names and signs.",
-    }
-  }
+  // This also limits how deep the calls go.
+  proved require all.size <= max_tokens
 
   var parser = Parser { tokens: all, owner }
   whole = parser.read_type()

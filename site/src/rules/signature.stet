@@ -1,6 +1,6 @@
 // A signature is a type together with the words that it was written in.
 import ./parser
-import ./tokens
+import ./tokens { Word, max_tokens }
 import ./types { Owner, Type }
 
 // A variable's name is the word at its number.
@@ -11,18 +11,27 @@ pub data Mistake { message: Text, before: Text, blamed: Text, after: Text }
 
 pub fn parse(text: Str, owner: Owner = :person) -> Signature fails Mistake {
   placed = tokens.split(text)
+  if placed.size > max_tokens {
+    message = "That's too long. A signature can have {max_tokens} names and signs."
+    fail blame(placed[max_tokens], text, message)
+  }
+
   words = placed.map(word => word.text)
   whole = parser.parse(tokens.of(words), owner) catch unreadable {
-    word = placed.get(unreadable.at) else tokens.Word { text: "", start: text.size }
-    fail Mistake {
-      message: unreadable.message,
-      before: text[..word.start],
-      blamed: word.text,
-      after: text[word.start + word.text.size..],
-    }
+    word = placed.get(unreadable.at) else Word { text: "", start: text.size }
+    fail blame(word, text, unreadable.message)
   }
 
   Signature { type: whole, words }
+}
+
+fn blame(word: Word, text: Str, message: Str) -> Mistake {
+  Mistake {
+    message,
+    before: text[..word.start],
+    blamed: word.text,
+    after: text[word.start + word.text.size..],
+  }
 }
 
 pub type Reading = blank | mistaken(Mistake) | understood(Signature)
@@ -45,5 +54,7 @@ pub proof fn renaming_keeps_the_type(before: Str, after: Str) {
   require tokens.is_renaming(words_in(before), words_in(after))
   claim type_in(before) == type_in(after)
 
-  tokens.renaming_keeps_the_tokens(words_in(before), words_in(after))
+  if words_in(before).size <= max_tokens {
+    tokens.renaming_keeps_the_tokens(words_in(before), words_in(after))
+  }
 }

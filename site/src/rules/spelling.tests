@@ -1,6 +1,6 @@
-import ./parser
 import ./plain
 import ./samples
+import ./tokens
 
 fn tidied(typed: Str) -> Text {
   query = signature.parse(typed)
@@ -36,7 +36,7 @@ test "no two variables in a match share a name, even if she types in Greek" {
 }
 
 test "a type that she can write is drawn whole" {
-  last = parser.max_tokens - 1
+  last = tokens.max_tokens - 1
   typed =
     each("T{" a".repeat(last)}", "T{" (List a)".repeat(last / 4)}", "a{"->a".repeat(last / 2)}")
   whole = signature.parse(typed).type

@@ -1,6 +1,8 @@
 // Cuts a signature into words, and turns those into tokens in which variables have no names.
 import unicode
-import ./parser { max_tokens }
+
+// Each variable can multiply a replacement's size, so a longer signature could freeze the page.
+pub const max_tokens = 64
 
 // `start` counts bytes from the beginning of the signature.
 pub data Word { text: Text, start: Int }
