@@ -334,3 +334,13 @@ test "replacements that multiply at each variable stay small enough to show" {
   expect tab.count(css(".focus")) == tab.count(css(".move")) - 1
   expect tab.is_visible("The two types are the same.")
 }
+
+test "on a phone, the type whose results are still showing can be read to its end" {
+  tab = open_tab("/")
+  tab.resize(360, 800)
+  tab.type("Type signature", "Int -> [Float] -> Int -> [Float] -> [Float]")
+  tab.type("Type signature", "Int -> [Float] -> Int -> [Float] -> [Float] ->")
+  line = tab.bounding_box(css("#still-showing"))
+  written = tab.bounding_box(css("#still-showing code"))
+  expect written.y + written.height <= line.y + line.height
+}
