@@ -344,3 +344,33 @@ test "on a phone, the type whose results are still showing can be read to its en
   written = tab.bounding_box(css("#still-showing code"))
   expect written.y + written.height <= line.y + line.height
 }
+
+test "however long a signature or its names are, none of it is cut off or spills out" {
+  set_time_limit(120s)
+  width = each(360, 1280)
+  typed = each(
+    "Int -> Bool",
+    "{"Map Text [Float] -> ".repeat(9)}Chart",
+    "[{"Long".repeat(40)}] -> Int -> [_]",
+    "[{"long".repeat(40)}] -> Int -> [_]",
+  )
+  tab = open_tab("/?q={typed}")
+  tab.resize(width, 800)
+  expect not tab.overflows_horizontally(css("html, #reading, .results, .results > *"))
+
+  tab.paste("Type signature", " ->")
+  expect not tab.overflows_horizontally(css("html, #reading, #still-showing"))
+  line = tab.bounding_box(css("#still-showing"))
+  written = tab.bounding_box(css("#still-showing code"))
+  expect written.y + written.height <= line.y + line.height
+  expect not line.overlaps(tab.bounding_box(css(".matches")))
+}
+
+test "the results don't move when a short signature is left unfinished" {
+  tab = open_tab("/?q=Int->Bool")
+  tab.resize(1280, 800)
+  before = tab.bounding_box(css(".matches")).y - tab.bounding_box(css("main")).y
+  tab.type("Type signature", "Int->Bool->")
+  after = tab.bounding_box(css(".matches")).y - tab.bounding_box(css("main")).y
+  expect tab.is_visible(css("#still-showing")) and (after - before).abs() < 0.5
+}
