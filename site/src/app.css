@@ -4,9 +4,10 @@ hgroup { display: flex; flex-flow: row wrap; align-items: baseline; gap: 0 1.2re
 h1 { margin: 0; color: inherit; font-size: clamp(1.6rem, 4vw, 2rem); font-weight: 400 }
 hgroup p { margin: 0; color: #b9c4dc }
 
-main { position: relative; display: grid; grid-template-columns: minmax(0, 1fr) 15rem; align-items: start; gap: 2rem; padding-block: 1.7rem 4rem }
-/* This line sits in the margin, so that the results don't jump as it comes and goes. */
-#still-showing { position: absolute; top: 0.25rem; height: 1.4rem; margin: 0; overflow: hidden; font-size: 0.85rem }
+main { display: grid; grid-template-columns: minmax(0, 1fr) 15rem; align-items: start; gap: 2rem; padding-block: 1.7rem 4rem }
+/* Its first line sits in the margin, so that the results seldom jump as it comes and goes. */
+#still-showing { margin: -1.45rem 0 0.05rem; font-size: 0.85rem; line-height: 1.4rem }
+#still-showing :global(code) { line-height: 1 }
 #still-showing + :global(*) { opacity: 0.65 }
 
 @media (width < 66rem) {

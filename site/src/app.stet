@@ -42,7 +42,7 @@ view Page(edit q: Text = opening_query, edit only: Text = "", edit narrower: Boo
       <SearchBox text={edit @q} reading={@reading}/>
     </header>
     <main>
-      <div class="stack">
+      <div>
         if @searched is some(query) {
           if @reading is :mistaken(_) { <StillShowing query={query}/> }
           <Matches query={query} ticks={edit @only} shows_narrower={edit @narrower}/>

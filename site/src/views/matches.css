@@ -9,6 +9,7 @@ legend { margin-bottom: 0.25rem; padding: 0 }
 label { display: flex; align-items: center; gap: 0.5rem; width: auto; padding: 0.2rem 0; font-size: 0.875rem; font-weight: 400; cursor: pointer }
 label span { margin-inline-start: auto; color: var(--muted-foreground); font-variant-numeric: tabular-nums }
 
+.alert { overflow-wrap: anywhere }
 .nothing { padding: 2rem 1rem; border: 1px dashed var(--narrower); border-radius: 0.5rem; font: 1.2rem var(--font-heading); text-align: center }
 .narrower { margin-top: 0.5rem }
 
