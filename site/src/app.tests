@@ -374,3 +374,10 @@ test "the results don't move when a short signature is left unfinished" {
   after = tab.bounding_box(css(".matches")).y - tab.bounding_box(css("main")).y
   expect tab.is_visible(css("#still-showing")) and (after - before).abs() < 0.5
 }
+
+test "asking about map offers every function that's called map" {
+  tab = open_tab("/")
+  tab.type(css("#why-not"), "map")
+  expect tab.texts(role(:option))[..7]
+    == ["List.map", "Maybe.map", "Result.map", "Set.map", "Random.map", "Matrix.map", "Tree.map"]
+}
