@@ -37,9 +37,10 @@ pub fn find(full_name: Str) -> Entry? {
   entries.first_where(entry => entry.full_name() == full_name)
 }
 
-// The shortest names come first, so one that's typed in full isn't pushed out by longer ones.
+// A name that's typed in full comes first, so that it isn't pushed out. Then come the shortest.
 pub fn named_like(typed: Str) -> List<Entry> {
+  wanted = typed.trim().lower_ascii()
   entries
-    .filter(entry => entry.full_name().lower_ascii().contains(typed.trim().lower_ascii()))
-    .sorted_by(entry => entry.name.size)
+    .filter(entry => entry.full_name().lower_ascii().contains(wanted))
+    .sorted_by(entry => (entry.name.lower_ascii() != wanted, entry.name.size))
 }
