@@ -381,3 +381,9 @@ test "asking about map offers every function that's called map" {
   expect tab.texts(role(:option))[..7]
     == ["List.map", "Maybe.map", "Result.map", "Set.map", "Random.map", "Matrix.map", "Tree.map"]
 }
+
+test "the library's search finds a type as it's drawn, and as it's typed" {
+  tab = open_tab("/?q=")
+  tab.type(css("main input[type=search]"), each("Graph α → Map α", "Graph a -> Map a"))
+  expect tab.texts(css("tbody a")) == ["Graph α → Map α Float"]
+}
