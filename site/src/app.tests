@@ -387,3 +387,20 @@ test "the library's search finds a type as it's drawn, and as it's typed" {
   tab.type(css("main input[type=search]"), each("Graph α → Map α", "Graph a -> Map a"))
   expect tab.texts(css("tbody a")) == ["Graph α → Map α Float"]
 }
+
+test "the text of any cell in the library finds its own row" {
+  set_time_limit(120s)
+  tab = open_tab("/?q=")
+  search = css("main input[type=search]")
+
+  // Only the first function of each module, to keep this quick.
+  for module in library.modules {
+    entry = library.entries.first_where(each => each.module == module) else panic("it's empty")
+    tab.type(search, entry.full_name())
+    for cell in tab.texts(css("tbody tr:first-child > *")) {
+      tab.type(search, "{entry.full_name()} ")
+      tab.paste(search, cell)
+      expect tab.is_visible(entry.summary)
+    }
+  }
+}
