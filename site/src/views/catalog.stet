@@ -5,7 +5,16 @@ import ../rules/library
 import ../rules/spelling
 import ./type_text { TypeText }
 
-data Listing { module: Text, name: Text, signature: Text, summary: Text, position: Int }
+// `drawn` is the type as the table shows it, and `signature` is how she'd type it.
+data Listing {
+  module: Text,
+  name: Text,
+  signature: Text,
+  drawn: Text,
+  summary: Text,
+  position: Int,
+}
+
 Listing is fields.Fields
 
 fn listing(position: Int) -> Listing {
@@ -16,6 +25,7 @@ fn listing(position: Int) -> Listing {
     module: entry.module,
     name: entry.full_name(),
     signature,
+    drawn: spelling.text(entry.type, spelling.library_names(entry.type)),
     summary: entry.summary,
     position,
   }
@@ -26,7 +36,7 @@ pub view Catalog() {
   live columns = [
     data_table.column("name", "Function"),
     data_table.column("module", "Module", filter: true, hidden: true),
-    data_table.column("signature", "Type", sortable: false),
+    data_table.column("signature", "Type", sortable: false, also_shows: ["drawn"]),
     data_table.column("summary", "What it does", sortable: false),
   ]
   live table = data_table.table(@listings, row => row.name, @columns)
