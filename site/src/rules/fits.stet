@@ -70,11 +70,24 @@ pub fn best(query: Type, entry: Entry) -> Fit? {
   claim (result is some(fit) and fit.group() is :exact | :general)
     or every way in arrangements.all(query, entry.type) { is_as_close(result, way, entry) }
 
+  // It's never rearranged in some other way, or to no advantage.
+  claim if result is some(fit) and fit.arrangement is some(way) {
+    arrangements.all(query, entry.type).has(way)
+  }
+
+  claim if attempt(query, entry, none) is some(as_written) {
+    result is some(fit) and (fit.arrangement is none or fit.rank() < as_written.rank())
+  }
+
   var closest = attempt(query, entry, none)
   if closest is some(fit) and fit.group() != :narrower { return closest }
   ways = arrangements.all(query, entry.type)
   for at, arrangement in ways {
     invariant every done in 0..at { is_as_close(closest, ways[done], entry) }
+    invariant if closest is some(known) and known.arrangement is some(way) { ways.has(way) }
+    invariant if attempt(query, entry, none) is some(as_written) {
+      closest is some(known) and (closest == as_written or known.rank() < as_written.rank())
+    }
 
     fit = attempt(arrangement.wanted(), entry, arrangement) else continue
     if closest is some(known) and known.rank() <= fit.rank() { continue }
@@ -93,6 +106,11 @@ fn attempt(wanted: Type, entry: Entry, arrangement: read Arrangement?) -> Fit? {
   proved require if arrangement is some(way) { way.changes_anything() }
   claim if result is some(fit) {
     fit.entry == entry and fit.wanted == wanted and fit.arrangement == arrangement
+  }
+
+  // Whatever unifies is a fit, however many adjustments it needs.
+  claim every solution: List<Replacement> {
+    if solves(solution, wanted, entry.type) { result is not none }
   }
 
   // Neither of these labels is given if other replacements could have done without it.
