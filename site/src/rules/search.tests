@@ -1,3 +1,4 @@
+import ./fits
 import ./library
 import ./signature
 import ./spelling
@@ -140,4 +141,44 @@ test "replacements that double at each variable are worked out in full" {
     signature.parse("(b,c,d,e,f,g,h,i,j,k)->(a->a,b->b,c->c,d->d,e->e,f->f,g->g,h->h,i->i,j->j)")
   [fit] = search(query.type, library.entries) else panic("only identity should unify")
   expect fit.replacements().map(each => each.value.nested().size).max() == 4083
+}
+
+fn names_in(typed: Str, group: fits.Group) -> List<Text> {
+  search(signature.parse(typed).type, library.entries)
+    .filter(fit => fit.group() == group)
+    .map(fit => fit.entry.full_name())
+}
+
+// From exact to narrower.
+fn group_sizes(typed: Str) -> List<Int> { fits.Group.all.map(group => names_in(typed, group).size) }
+
+test "a blank result finds the functions that take her list second" {
+  expect group_sizes("[Float] -> _")[..3] == [8, 48, 44]
+  expect names_in("[Float] -> _", :rearranged)[..5]
+    == ["Stats.quantile", "Stats.confidence", "Matrix.solve", "Plot.histogram", "List.map"]
+  expect result_for("[Float] -> _", "Stats.quantile")
+    == "rearranged Stats.quantile (reordered) _1 = Float, _2 = Float"
+}
+
+test "a blank result finds List.map, whatever her variable is called" {
+  typed = each("[a] -> _", "[item] -> _")
+  expect group_sizes(typed)[..3] == [21, 27, 40]
+  expect fits.Group.all.all(group => names_in(typed, group) == names_in("[a] -> _", group))
+  expect names_in(typed, :rearranged)[0] == "List.map"
+  expect names_in(typed, :rearranged).has("List.foldLeft")
+}
+
+test "an added blank is never packed into a tuple, or passed beyond a function's arguments" {
+  expect result_for("[a] -> _", each("Graph.connect", "Tree.label")) == "no fit"
+  rearranged = names_in("Graph Paper -> _", :rearranged)
+  expect rearranged.size == 13 and rearranged[0] == "Graph.connect"
+}
+
+test "no argument is added for a variable result, or for a blank elsewhere" {
+  expect group_sizes("[Float] -> b") == [0, 0, 0, 56]
+  expect group_sizes("_ -> Chart")[..3].sum() == 9
+}
+
+test "added blanks don't count towards the limit on length" {
+  expect result_for("[T{" a".repeat(59)}] -> _", "List.map").starts_with("rearranged")
 }
