@@ -97,6 +97,10 @@ test "the results for loose signatures are the plain version's" {
   typed = each(
     "_",
     "a -> b",
+    "_ -> _",
+    "[a] -> _",
+    "(Float, Float) -> _",
+    "Int -> Int -> _",
     "_ -> _ -> _",
     "[_] -> Int -> _",
     "[a] -> _ -> (_ -> _) -> _",
@@ -151,6 +155,40 @@ test "the order of her arguments doesn't change what's found" (
     (Outer.plain(first).write(), Outer.plain(second).write(), Outer.plain(returned).write())
   expect names(signature.parse("{x} -> {y} -> {r}").type, Group.all)
     == names(signature.parse("{y} -> {x} -> {r}").type, Group.all)
+}
+
+// Each way to put the arguments in a row.
+fn shuffles(arguments: [Type]) -> List<List<Type>> {
+  [first, ..] = arguments else return [[]]
+  shuffles(arguments[1..])
+    .flat_map(rest => List.filled_by(rest.size + 1, at => rest[..at] + [first] + rest[at..]))
+}
+
+// Whatever the order of its arguments, each function is found, or only as narrower, or not at all.
+fn expect_found_in_any_order(query: Type, entry: library.Entry) {
+  outcomes = shuffles(entry.type.arguments()).map(arguments => {
+    shuffled = library.Entry { ..entry, type: types.function(arguments, entry.type.returned()) }
+    fits.best(query, shuffled).map(fit => fit.group() == :narrower)
+  })
+
+  expect outcomes.all(outcome => outcome == outcomes[0])
+}
+
+test "with a blank result, the order of a function's arguments doesn't matter" (
+  first: Outer,
+  others: Arguments,
+) {
+  parts = [first.write()] + others[..min(others.size, 2)].map(part => Outer.plain(part).write())
+  query = signature.parse("{parts.join(" -> ")} -> _").type
+  for entry in library.entries { expect_found_in_any_order(query, entry) }
+}
+
+test "nor does it when she knows some of that function's own arguments" (slips: samples.Slips) {
+  for entry in library.entries {
+    typed = samples.misremembered(entry.type, slips + [:forget_result])
+    if tokens.split(typed).size > tokens.max_tokens { continue }  // The page refuses these.
+    expect_found_in_any_order(signature.parse(typed).type, entry)
+  }
 }
 
 test "renaming changes neither the results nor their order" (taken: Outer, returned: Outer) {

@@ -11,7 +11,7 @@ pub data Match { wanted: Type, adjustments: List<Adjustment>, rank: (Int, Int, I
 pub data Found { entry: Entry, closest: List<Match> }
 
 pub fn search(query: Type, entries: [Entry]) -> List<Found> {
-  calls = calls_of(query)
+  calls = calls_of(query) + lengthened_calls_of(query)
   var found = List<Found>()
   for entry in entries {
     matches =
@@ -115,10 +115,13 @@ data Call {
   widths: List<Int> = [],
   adjustments: List<Adjustment> = [],
   movement: Int = 0,
+  has_added_blanks: Bool = false,
 }
 
-// A tuple is made or swapped only where the function's type has one.
+// A tuple is made or swapped only where the function's type has one, and blanks are added only for
+// arguments that it has.
 fn suits(call: Call, offered: Type) -> Bool {
+  if call.has_added_blanks and count_of(call.wanted) > count_of(offered) { return false }
   if call.widths.all(width => width == 1) and not call.adjustments.has(:swapped) { return true }
   (arguments, returned) = taken_apart(offered)
   for at, width in call.widths {
@@ -132,6 +135,36 @@ fn taken_apart(whole: Type) -> (List<Type>, Type) {
   :built(:function, [first, rest]) = whole else return ([], whole)
   (others, returned) = taken_apart(rest)
   ([first] + others, returned)
+}
+
+fn count_of(whole: Type) -> Int { taken_apart(whole).0.size }
+
+// The calls of each signature that she'd get by typing more blanks before a blank result.
+fn lengthened_calls_of(query: Type) -> List<Call> {
+  (arguments, :variable(returned)) = taken_apart(query) else return []
+  if arguments.is_empty() or returned.owner != :blank { return [] }
+  var calls = List<Call>()
+  for added in 1..=4 {
+    // The result is the last thing that she typed, so the numbers after its own are free.
+    blanks = List.filled_by(added + 1, at => Type.variable(Variable {
+      owner: :blank,
+      number: returned.number + 1 + at,
+    }))
+
+    var longer = copy blanks[added]
+    for argument in reverse arguments + blanks[..added] {
+      longer = :built(:function, [argument, longer])
+    }
+
+    for call in calls_of(longer) {
+      passed = taken_apart(call.wanted).0
+      if blanks[..added].all(blank => passed.has(blank)) {
+        calls.push(Call { ..call, has_added_blanks: true })
+      }
+    }
+  }
+
+  calls
 }
 
 // Opens any of her tuples, and passes the values in any order, cut into arguments anywhere.

@@ -63,6 +63,8 @@ pub type Slip =
   | pack(argument: u8, is_triple: Bool)
   | open(argument: u8)
   | swap_result
+  | forget_result
+  | forget(argument: u8)
 
 pub type Slips = List<Slip> where it.size <= 5
 
@@ -91,6 +93,12 @@ pub fn misremembered(offered: Type, slips: [Slip]) -> Text {
       }
       :swap_result => if returned is :built(:tuple, parts) {
         returned = types.tuple(parts.reversed())
+      }
+      :forget_result => returned = types.named("_")
+      // She knows that there's more to it, so she leaves the result open.
+      :forget(at) if count > 1 => {
+        _ = arguments.remove(Int(at) % count)
+        returned = types.named("_")
       }
       else => {}
     }
