@@ -404,3 +404,26 @@ test "the text of any cell in the library finds its own row" {
     }
   }
 }
+
+test "a card shows the values that are added to hers, and takes them last" {
+  tab = open_tab("/?only=Stats+reordered")
+  tab.type("Type signature", "[Float] -> _")
+  expect tab.texts(css("article h3")) == ["Stats.quantile", "Stats.confidence"]
+  card = "article:first-of-type"
+  expect tab.texts(css("{card} .adjustment")) == ["Arguments reordered"]
+  expect tab.texts(css("{card} .lengthened code")) == ["[Float] → _1 → _2"]
+  expect tab.texts(css("{card} .replacements li")) == ["_1 = Float", "_2 = Float"]
+  expect tab.texts(css("{card} .box")) == ["[Float]", "Float", "Float", "[Float]"]
+  expect tab.texts(css("{card} .added")) == ["Float", "Float"]
+  expect tab.texts(css("{card} .adapter")) == ["wanted xs x = Stats.quantile x xs"]
+
+  tab.click("Show the steps for Stats.quantile")
+  expect tab.is_visible("Stats.quantile fits, once rearranged")
+  expect tab.texts(css("dialog .lengthened code, dialog .rearranged code"))
+    == ["[Float] → _1 → _2", "_1 → [Float] → _2"]
+  expect tab.texts(css(".move")) == [
+    "Replace every _1 with Float.",
+    "Replace every _2 with Float.",
+    "The two types are the same.",
+  ]
+}

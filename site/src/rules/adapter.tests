@@ -6,7 +6,7 @@ import ./tokens
 
 fn adapted(typed: Str, name: Str) -> Text? {
   fit = try fits.best(signature.parse(typed).type, try library.find(name))
-  definition(name, try fit.arrangement)
+  definition(name, try fit.shown_arrangement())
 }
 
 test "a rotation of three arguments goes the right way round" {
@@ -24,6 +24,16 @@ expect adapted("Text -> Text -> Text -> Text", "Text.replace")
 
 expect adapted("[Result e a] -> ([a], [e])", "Result.separate")
   == "wanted xs = Pair.swap (Result.separate xs)"
+
+test "added values come after hers, and are named for their types" {
+  expect adapted("[a] -> _", "List.map") == "wanted xs f = List.map f xs"
+  expect adapted("[a] -> _", "List.foldLeft") == "wanted xs f x = List.foldLeft f x xs"
+  expect adapted("Int -> _", "Text.padLeft") is none
+  expect adapted("Text -> _", "Text.padLeft") == "wanted text n char = Text.padLeft n char text"
+}
+
+// No value is added where the function fits as closely without.
+expect adapted("Int -> Int -> _", "Matrix.at") == "wanted n m = Matrix.at (n, m)"
 
 // Reads arguments such as "(xs, f) n", and gives each name the type of its value.
 fn argument_types(code: Str, values: [Type]) -> List<Type> {
@@ -60,7 +70,9 @@ test "the line takes her arguments, and passes each value once as the function n
     (head, some(tail)) = line.cut_text(opening) else panic("there's no call in {line}")
     (some(taken), some(passed)) =
       (head.strip_prefix("wanted"), tail.strip_suffix(closing)) else panic("can't read {line}")
-    expect argument_types(taken, way.values) == query.arguments()
+    added = way.values[way.values.size - way.added_count..]
+    expect added.all(value => value is :variable(blank) and blank.owner == :blank)
+    expect argument_types(taken, way.values) == query.arguments() + added
     expect argument_types(passed, way.values) == fit.wanted.arguments()
     expect names_in(taken) == names_in(passed) and Set.of(names_in(taken)).size == way.values.size
   }

@@ -1,5 +1,5 @@
 // The ways that the person could hand her arguments to a function that takes them differently.
-import ./types { Type }
+import ./types { Type, Variable }
 
 // The number of orders grows very fast, and no function in the library takes more than four values.
 pub const max_values = 4
@@ -14,18 +14,29 @@ fn opened_width(argument: Type) -> Int {
 // Each argument as the positions of the values in it. One that has several is a tuple.
 pub type Grouping = List<List<Int>>
 
-// She has the values grouped as `given`, and the function gets them as `passed`.
+// She has the values grouped as `given`, and the function gets them as `passed`. The last
+// `added_count` of them are blanks that she didn't write.
 pub data Arrangement {
   values: List<Type>,
   given: Grouping,
   passed: Grouping,
   returned: Type,
   swaps_result: Bool = false,
+  added_count: Int = 0,
 }
+
+pub fn Arrangement.is_added(self, position: Int) -> Bool { position >= @values.size - @added_count }
+
+fn Arrangement.arguments(self, grouping: Grouping) -> List<Type> {
+  grouping.map(group => types.tuple(group.map(at => @values[at])))
+}
+
+// Her type before it's rearranged, with any added blanks.
+pub fn Arrangement.lengthened(self) -> Type { types.function(@arguments(@given), @returned) }
 
 // The type that a function needs in order to be called this way.
 pub fn Arrangement.wanted(self) -> Type {
-  arguments = @passed.map(group => types.tuple(group.map(at => @values[at])))
+  arguments = @arguments(@passed)
   if @swaps_result and @returned is :built(:tuple, halves) {
     return types.function(arguments, types.tuple(halves.reversed()))
   }
@@ -54,10 +65,63 @@ pub fn Arrangement.changes_anything(self) -> Bool {
   @swaps_result or @crossings() > 0 or @regroups()
 }
 
-// Every arrangement that's worth trying on `offered`, apart from the one that she wrote. A tuple is
-// only made or swapped where `offered` has one, or `a -> Text` would fit any number of arguments.
+// A blank result leaves open how many arguments come after hers.
+pub fn is_open(query: Type) -> Bool {
+  not query.arguments().is_empty()
+    and query.returned() is :variable(variable)
+    and variable.owner == :blank
+}
+
+// Every arrangement that's worth trying on `offered`, apart from the one that she wrote. Those with
+// fewer added blanks come first, so a tie goes to them.
 pub fn all(query: Type, offered: Type) -> List<Arrangement> {
   claim every way in result { way.changes_anything() }
+
+  // Blanks are added only before a blank result, and each is one of the function's own arguments.
+  claim every way in result {
+    if way.added_count != 0 {
+      is_open(query) and way.passed.size <= offered.arguments().size and every group in way.passed {
+        every at in group {
+          if way.is_added(at) { group.size == 1 }
+        }
+      }
+    }
+  }
+
+  var found = rearranged(query, offered, 0)
+  if not is_open(query) { return found }
+  argument_count = offered.arguments().size
+
+  // Her own values fill at least one argument.
+  for added_count in 1..argument_count {
+    found.append(
+      rearranged(with_blanks(query, added_count), offered, added_count)
+        .filter(way => way.passed.size <= argument_count and not way.packs_added_blank())
+    )
+  }
+
+  found
+}
+
+fn Arrangement.packs_added_blank(self) -> Bool {
+  @passed.any(group => group.size > 1 and group.any(at => @is_added(at)))
+}
+
+// The result becomes a new blank too, so that the numbers still rise from left to right.
+fn with_blanks(query: Type, count: Int) -> Type {
+  last_used = query.variables().map(variable => variable.number).max() else 0
+  blanks = List.filled_by(count + 1, at => Type.variable(Variable {
+    owner: :blank,
+    number: last_used + 1 + at,
+  }))
+
+  types.function(query.arguments() + blanks[..count], blanks[count])
+}
+
+// A tuple is only made or swapped where `offered` has one, or `a -> Text` would fit any number of
+// arguments.
+fn rearranged(query: Type, offered: Type, added_count: Int) -> List<Arrangement> {
+  claim every way in result { way.changes_anything() and way.added_count == added_count }
 
   can_swap =
     query.returned() is :built(:tuple, [_, _]) and offered.returned() is :built(:tuple, [_, _])
@@ -72,6 +136,7 @@ pub fn all(query: Type, offered: Type) -> List<Arrangement> {
         given: copy given,
         passed,
         returned: query.returned(),
+        added_count,
       }
 
       if plain.changes_anything() { found.push(plain) }

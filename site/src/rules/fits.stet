@@ -206,6 +206,16 @@ pub fn Fit.replacements(self) -> List<Replacement> {
   found
 }
 
+// The arrangement as it's shown, with the type that each added blank stands for in its place.
+pub fn Fit.shown_arrangement(self) -> Arrangement? {
+  var way = try @arrangement
+  for at in 0..way.values.size {
+    if way.is_added(at) { way.values[at] = apply(way.values[at], @steps) }
+  }
+
+  way
+}
+
 // Lower is better. Within a group, fewer adjustments win, then smaller replacements, and then less
 // movement. She doesn't mind what fills a blank, so that isn't counted.
 pub fn Fit.rank(self) -> (Int, Int, Int, Int) {

@@ -7,7 +7,7 @@ import ./spelling
 fn results(typed: Str) -> List<Text> {
   query = signature.parse(typed)
   search(query.type, library.entries).map(fit => {
-    names = spelling.names_for_match(query, fit.entry.type)
+    names = spelling.names_for_match(query, fit.wanted, fit.entry.type)
     replacements =
       fit.replacements().map(each => "{names[each.variable]} = {spelling.text(each.value, names)}")
     adjustments = fit.adjustments.map(adjustment => adjustment.name)

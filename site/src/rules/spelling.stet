@@ -19,10 +19,12 @@ pub fn library_names(offered: Type, letters: [Text] = greek) -> Names {
   names
 }
 
-// Names for both sides of a match, no two of which are alike.
-pub fn names_for_match(query: Signature, offered: Type) -> Names {
+// Names for both sides of a match, no two of which are alike. `wanted` is her type as it's matched,
+// which may have added blanks.
+pub fn names_for_match(query: Signature, wanted: Type, offered: Type) -> Names {
   var names = names_as_typed(query)
-  blanks = query.type.variables().filter(variable => variable.owner == :blank)
+  blanks =
+    wanted.variables().filter(variable => variable.owner == :blank).sorted_by(blank => blank.number)
   if blanks.size > 1 {
     for at, blank in blanks { names[blank] = unused("_{at + 1}", query.words) }
   }

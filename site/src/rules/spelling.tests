@@ -31,7 +31,8 @@ test "what's written reads back as the same type" (sample: samples.Outer) {
 
 test "no two variables in a match share a name, even if she types in Greek" {
   offered = signature.parse("x -> y", owner: :library).type
-  names = names_for_match(signature.parse("α -> _ -> _1 -> _"), offered)
+  query = signature.parse("α -> _ -> _1 -> _")
+  names = names_for_match(query, query.type, offered)
   expect names.values() == ["α", "_1'", "_1", "_2", "α'", "β"]
 }
 

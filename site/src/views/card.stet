@@ -3,10 +3,10 @@ import ../rules/fits { Fit }
 import ../rules/signature { Signature }
 import ../rules/spelling
 import ./type_text { ReplacementText, TypeText }
-import ./wiring { Rearrangement }
+import ./wiring { Lengthening, Rearrangement }
 
 pub view Card(query: Signature, fit: Fit, on.explain) {
-  names = spelling.names_for_match(query, fit.entry.type)
+  names = spelling.names_for_match(query, fit.wanted, fit.entry.type)
   replacements = fit.replacements()
 
   <article class="group-{fit.group().name}">
@@ -32,7 +32,8 @@ pub view Card(query: Signature, fit: Fit, on.explain) {
         "Show the steps"
       </button>
     </footer>
-    if fit.arrangement is some(way) {
+    if fit.arrangement is some(way) { <Lengthening way={way} names={names}/> }
+    if fit.shown_arrangement() is some(way) {
       <Rearrangement function_name={fit.entry.full_name()} way={way} names={names}/>
     }
   </article>

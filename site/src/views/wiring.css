@@ -18,6 +18,8 @@ figure { display: grid; grid-template-columns: 5.8rem minmax(0, max-content); al
   font-size: 0.8rem;
   text-align: center;
 }
+.added { border-style: dashed; background: none }
+.boxes:has(+ svg) .added::before { content: "you add"; display: block; color: var(--muted-foreground); font-size: 0.7rem }
 
 svg { grid-column: 2; width: 100%; height: 2.3rem }
 path { fill: none; stroke: var(--tone); stroke-width: 1.75; vector-effect: non-scaling-stroke }

@@ -20,15 +20,37 @@ action copy_code(code: Text) {
   }
 }
 
+// Says where the blanks that she didn't write have come from.
+pub view Lengthening(way: Arrangement, names: Names) {
+  if way.added_count == 0 { return }
+  <div class="lengthened">
+    "It takes more than you wrote, so your type is read as "
+    <TypeText whole={way.lengthened()} names={names}/>
+  </div>
+}
+
 pub view Rearrangement(function_name: Str, way: Arrangement, names: Names) {
   code = adapter.definition(function_name, way)
+  added = way.given.flat_map(group => group).filter(at => way.is_added(at))
 
   <div class="rearrangement">
     if way.given != way.passed {
       <figure>
-        <Row caption="You have" grouping={way.given} values={way.values} names={names}/>
+        <Row
+          caption="You have"
+          grouping={way.given}
+          values={way.values}
+          added={added}
+          names={names}
+        />
         <Wires from={way.given} to={way.passed}/>
-        <Row caption="It takes" grouping={way.passed} values={way.values} names={names}/>
+        <Row
+          caption="It takes"
+          grouping={way.passed}
+          values={way.values}
+          added={added}
+          names={names}
+        />
       </figure>
     }
     if way.swaps_result and way.returned is :built(:tuple, halves) {
@@ -51,13 +73,15 @@ pub view Rearrangement(function_name: Str, way: Arrangement, names: Names) {
   </div>
 }
 
-view Row(caption: Str, grouping: Grouping, values: [Type], names: Names) {
+view Row(caption: Str, grouping: Grouping, values: [Type], names: Names, added: [Int] = []) {
   <span class="eyebrow">{caption}</span>
   <div class="boxes">
     for at, group in grouping key at {
       <div class="argument" class.tuple={group.size > 1} style.flex-grow="{group.size}">
         for value in group {
-          <div class="box"><TypeText whole={values[value]} names={names}/></div>
+          <div class="box" class.added={added.has(value)}>
+            <TypeText whole={values[value]} names={names}/>
+          </div>
         }
       </div>
     }

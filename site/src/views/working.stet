@@ -7,6 +7,7 @@ import ../rules/signature { Signature }
 import ../rules/spelling { Names }
 import ../rules/stages { Move, Stage }
 import ./type_text { Spans, TypeText }
+import ./wiring { Lengthening }
 
 table verdict(group: Group?) -> Str {
   some(:exact)      => "fits exactly"
@@ -18,8 +19,8 @@ table verdict(group: Group?) -> Str {
 
 pub view Working(query: Signature, entry: Entry, on.close) {
   fit = fits.best(query.type, entry)
-  names = spelling.names_for_match(query, entry.type)
   wanted = fit?.wanted else query.type
+  names = spelling.names_for_match(query, wanted, entry.type)
 
   <dialog.Dialog class="working" aria-labelledby="verdict" on.close={on.close()}>
     <header>
@@ -28,7 +29,8 @@ pub view Working(query: Signature, entry: Entry, on.close) {
         <Icon name={icons.x}/>
       </button>
     </header>
-    if wanted != query.type {
+    if fit?.arrangement is some(way) {
+      <Lengthening way={way} names={names}/>
       <p class="rearranged">
         "Your type is first rearranged to " <TypeText whole={wanted} names={names}/>
       </p>
