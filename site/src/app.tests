@@ -427,3 +427,60 @@ test "a card shows the values that are added to hers, and takes them last" {
     "The two types are the same.",
   ]
 }
+
+// Whatever comes before the steps, and then the last of them.
+fn why_not(typed: Str, name: Str) -> List<Text> {
+  tab = open_tab("/")
+  tab.type("Type signature", typed)
+  tab.type(css("#why-not"), name)
+  tab.press("enter")
+  expect tab.is_visible("{name} doesn't fit")
+  tab.texts(css("dialog :is(.lengthened, .rearranged, .counts, .stop .move)"))
+}
+
+test "an order of arguments that the search forgives isn't blamed" {
+  expect why_not("[Int] -> (Int -> Bool) -> Text", "List.filter") == [
+    "Your type is first rearranged to (Int → Bool) → [Int] → Text",
+    "No replacement can make Text the same as [Int].",
+  ]
+  expect why_not("[Float] -> Text -> Chart", "Plot.histogram") == [
+    "Your type is first rearranged to Text → [Float] → Chart",
+    "No replacement can make Text the same as Int.",
+  ]
+}
+
+test "nor is a tuple that the search would pack" {
+  expect why_not("Matrix a -> Int -> Int -> a", "Matrix.at") == [
+    "Your type is first rearranged to (Int, Int) → Matrix a → a",
+    "a would have to be Maybe a, and no type can contain itself.",
+  ]
+}
+
+test "nor is an argument that a blank result leaves out" {
+  expect why_not("[Float] -> Bool -> _", "Random.bootstrap") == [
+    "It takes more than you wrote, so your type is read as [Float] → Bool → _1 → _2",
+    "Your type is first rearranged to Bool → _1 → [Float] → _2",
+    "No replacement can make Bool the same as Int.",
+  ]
+  expect why_not("Text -> _", "Plot.histogram") == ["No replacement can make Text the same as Int."]
+}
+
+test "a wrong number of arguments is pointed out first" {
+  expect why_not("[Float] -> Chart", "Plot.histogram") == [
+    "Plot.histogram takes two arguments, and your type takes one.",
+    "No replacement can make [Float] the same as Int.",
+  ]
+  expect why_not("Int -> Int -> _", "Number.isPrime")[0]
+    == "Number.isPrime takes one argument, and your type takes two."
+  expect why_not("{"Int -> ".repeat(12)}Int", "Map.empty")[0]
+    == "Map.empty takes no arguments, and your type takes 12."
+  expect why_not("Int", "Number.isPrime")[0]
+    == "Number.isPrime takes one argument, and your type takes none."
+}
+
+test "the order that she wrote is explained when no other is closer" {
+  expect why_not("[Int] -> [Text]", "List.reverse")
+    == ["No replacement can make Text the same as Int."]
+  expect why_not("Int -> Text -> Bool", "Number.gcd")
+    == ["No replacement can make Text the same as Int."]
+}
