@@ -24,6 +24,30 @@ pub fn search(query: Type, entries: [Entry]) -> List<Found> {
   found
 }
 
+// The types that are equally good for explaining why a function doesn't fit. There are none if no
+// call has as many arguments as it does.
+pub fn nearest_misses(query: Type, offered: Type) -> List<Type> {
+  (its, its_result) = taken_apart(offered)
+  var scored = List<((Int, Int, Int), Type)>()
+  for call in calls_of(query) + lengthened_calls_of(query) {
+    (hers, her_result) = taken_apart(call.wanted)
+    if hers.size != its.size or not suits(call, offered) { continue }
+    var misfits = Int(solve(her_result, its_result) is none), is_tried = true
+    for at, argument in hers {
+      misfits += Int(solve(argument, its[at]) is none)
+      width = call.widths.get(at) else 1
+      if width > 1 and its[at] is :built(_, parts) and parts.size != width { is_tried = false }
+    }
+
+    // Blanks that stay at the end add nothing to what she wrote.
+    shown = if call.adjustments.is_empty() { query } else { call.wanted }
+    if is_tried { scored.push(((misfits, call.adjustments.size, call.movement), shown)) }
+  }
+
+  least = scored.map(each => each.0).min()
+  scored.filter(each => least == each.0).map(each => each.1)
+}
+
 fn matched(call: Call, offered: Type) -> Match? {
   loosest = try solve(call.wanted, offered, may_replace_hers: true)
   keeping_hers = solve(call.wanted, offered, may_replace_hers: false)

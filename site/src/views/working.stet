@@ -1,6 +1,7 @@
 // A dialog that goes through a unification step by step, whether or not it succeeds.
 import icons { Icon }
 import widgets/dialog
+import ../rules/explanation
 import ../rules/fits { Group }
 import ../rules/library { Entry }
 import ../rules/signature { Signature }
@@ -18,25 +19,24 @@ table verdict(group: Group?) -> Str {
 }
 
 pub view Working(query: Signature, entry: Entry, on.close) {
-  fit = fits.best(query.type, entry)
-  wanted = fit?.wanted else query.type
-  names = spelling.names_for_match(query, wanted, entry.type)
+  told = explanation.explain(query.type, entry)
+  names = spelling.names_for_match(query, told.wanted, entry.type)
 
   <dialog.Dialog class="working" aria-labelledby="verdict" on.close={on.close()}>
     <header>
-      <h2 id="verdict">"{entry.full_name()} {verdict(fit?.group())}"</h2>
+      <h2 id="verdict">"{entry.full_name()} {verdict(told.group)}"</h2>
       <button class="ghost icon" aria-label="Close" on.click={on.close()}>
         <Icon name={icons.x}/>
       </button>
     </header>
-    if fit?.arrangement is some(way) {
+    if told.arrangement is some(way) {
       <Lengthening way={way} names={names}/>
       <p class="rearranged">
-        "Your type is first rearranged to " <TypeText whole={wanted} names={names}/>
+        "Your type is first rearranged to " <TypeText whole={told.wanted} names={names}/>
       </p>
     }
     <ol>
-      for at, stage in stages.replay(wanted, entry.type) key at {
+      for at, stage in stages.replay(told.wanted, entry.type) key at {
         <li class.stop={stage.move is :stop(_)} class.finish={stage.move is :finish}>
           <LinedUp stage={stage} names={names}/>
           <p class="move"><MoveText move={stage.move} names={names}/></p>
