@@ -59,6 +59,11 @@ pub fn Arrangement.crossings(self) -> Int {
   total
 }
 
+// Swapping the result takes another call, so it counts for more than exchanging two arguments.
+pub fn Arrangement.movement(self) -> Int {
+  @crossings() + (if @swaps_result { 2 } else { 0 })
+}
+
 pub fn Arrangement.regroups(self) -> Bool { @passed.any(group => not @given.has(group.sorted())) }
 
 pub fn Arrangement.changes_anything(self) -> Bool {

@@ -14,6 +14,22 @@ pub fn reading(query: Signature) -> Text {
   "Takes {arguments.map(argument => phrase(argument, :one, names)).join(", then ")}. Returns {returned}."
 }
 
+pub fn argument_counts(function_name: Str, offered: Type, wanted: Type) -> Text {
+  its = match offered.arguments().size {
+    0 => "no arguments"
+    1 => "one argument"
+    count => "{count_word(count)} arguments"
+  }
+
+  "{function_name} takes {its}, and your type takes {count_word(wanted.arguments().size)}."
+}
+
+const small_counts: List<Text> = [
+  "none", "one", "two", "three", "four", "five", "six", "seven", "eight", "nine",
+]
+
+fn count_word(count: Int) -> Text { small_counts.get(count) else "{count}" }
+
 fn phrase(whole: Type, number: Number, names: Names) -> Text {
   match whole {
     :variable(variable) if variable.owner == :blank => "anything"

@@ -20,6 +20,41 @@ pub fn explain(query: Type, entry: Entry) -> Explanation {
   claim (result.group is not none) == is_found
   claim (unify(result.wanted, entry.type).conflict is none) == is_found
 
-  fit = fits.best(query, entry) else return Explanation { wanted: query }
+  fit = fits.best(query, entry) else return nearest_miss(query, entry.type)
   Explanation { group: fit.group(), arrangement: fit.arrangement, wanted: fit.wanted }
+}
+
+// The search forgives any of these arrangements, so the nearest shows what's really in the way.
+fn nearest_miss(query: Type, offered: Type) -> Explanation {
+  claim result.group is none
+  claim result.wanted == query
+    or any way in arrangements.all(query, offered) { result.wanted == way.wanted() }
+
+  (her_count, its_count) = (query.arguments().size, offered.arguments().size)
+  is_comparable = her_count == its_count or (her_count < its_count and arrangements.is_open(query))
+  ways = arrangements.all(query, offered).filter(way => way.passed.size == its_count)
+  nearest = ways.min_by(way => distance(way, offered))
+    else return Explanation { wanted: query, is_miscounted: not is_comparable }
+
+  // The order that she wrote needs no adjustment, so it wins a tie.
+  if is_comparable and misfits(query, offered) <= misfits(nearest.wanted(), offered) {
+    return Explanation { wanted: query }
+  }
+
+  Explanation { arrangement: nearest, wanted: nearest.wanted() }
+}
+
+fn distance(way: Arrangement, offered: Type) -> (Int, Int, Int) {
+  (misfits(way.wanted(), offered), fits.adjustments_for(way).size, way.movement())
+}
+
+// How many of the arguments and the result can't fit the function's, each taken by itself. A blank
+// result also stands for any arguments that she left out.
+fn misfits(wanted: Type, offered: Type) -> Int {
+  if wanted is :built(:function, [hers, her_rest])
+      and offered is :built(:function, [its, its_rest]) {
+    return Int(unify(hers, its).conflict is not none) + misfits(her_rest, its_rest)
+  }
+
+  Int(unify(wanted, offered).conflict is not none)
 }

@@ -51,6 +51,11 @@ pub fn best(query: Type, entry: Entry) -> Fit? {
     if solves(solution, query, entry.type) { result is not none }
   }
 
+  // Nor if it unifies with any of the arrangements.
+  claim every way in arrangements.all(query, entry.type) {
+    if unify(way.wanted(), entry.type).conflict is none { result is not none }
+  }
+
   // A function is called exact or more general only if its type is.
   claim if result is some(fit) and fit.group() == :exact { is_exact(fit.steps, query, entry.type) }
   claim if result is some(fit) and fit.group() == :general { covers(fit.steps, query, entry.type) }
@@ -148,11 +153,7 @@ fn attempt(wanted: Type, entry: Entry, arrangement: read Arrangement?) -> Fit? {
 
   var adjustments = List<Adjustment>()
   if specializes(found.steps, entry.type) { adjustments.push(:specialized) }
-  if arrangement is some(way) {
-    if way.crossings() > 0 { adjustments.push(:reordered) }
-    if way.regroups() { adjustments.push(:regrouped) }
-    if way.swaps_result { adjustments.push(:swapped) }
-  }
+  if arrangement is some(way) { adjustments.append(adjustments_for(way)) }
 
   if found.steps.any(step => step.variable.owner == :person) {
     adjustments.push(:narrowed)
@@ -167,6 +168,14 @@ fn attempt(wanted: Type, entry: Entry, arrangement: read Arrangement?) -> Fit? {
   }
 
   Fit { entry, arrangement, wanted, steps: found.steps, adjustments }
+}
+
+pub fn adjustments_for(way: Arrangement) -> List<Adjustment> {
+  var adjustments = List<Adjustment>()
+  if way.crossings() > 0 { adjustments.push(:reordered) }
+  if way.regroups() { adjustments.push(:regrouped) }
+  if way.swaps_result { adjustments.push(:swapped) }
+  adjustments
 }
 
 // Giving each variable a different variable only renames them. Anything else specializes the type.
@@ -239,11 +248,5 @@ pub fn Fit.rank(self) -> (Int, Int, Int, Int) {
   replaced_size = @replacements()
     .filter(replacement => replacement.variable.owner != :blank)
     .sum(replacement => replacement.value.size())
-  (Int(@group()), @adjustments.size, replaced_size, @movement())
-}
-
-// Swapping the result takes another call, so it counts for more than exchanging two arguments.
-fn Fit.movement(self) -> Int {
-  way = @arrangement else return 0
-  way.crossings() + (if way.swaps_result { 2 } else { 0 })
+  (Int(@group()), @adjustments.size, replaced_size, @arrangement?.movement() else 0)
 }

@@ -41,7 +41,9 @@ pub fn nearest_misses(query: Type, offered: Type) -> List<Type> {
 
     // Blanks that stay at the end add nothing to what she wrote.
     shown = if call.adjustments.is_empty() { query } else { call.wanted }
-    if is_tried { scored.push(((misfits, call.adjustments.size, call.movement), shown)) }
+    if is_tried {
+      scored.push(((misfits, call.adjustments.size, call.movement), shown))
+    }
   }
 
   least = scored.map(each => each.0).min()

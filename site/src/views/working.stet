@@ -1,6 +1,7 @@
 // A dialog that goes through a unification step by step, whether or not it succeeds.
 import icons { Icon }
 import widgets/dialog
+import ../rules/english
 import ../rules/explanation
 import ../rules/fits { Group }
 import ../rules/library { Entry }
@@ -34,6 +35,9 @@ pub view Working(query: Signature, entry: Entry, on.close) {
       <p class="rearranged">
         "Your type is first rearranged to " <TypeText whole={told.wanted} names={names}/>
       </p>
+    }
+    if told.is_miscounted {
+      <p class="counts">{english.argument_counts(entry.full_name(), entry.type, query.type)}</p>
     }
     <ol>
       for at, stage in stages.replay(told.wanted, entry.type) key at {
