@@ -484,3 +484,13 @@ test "the order that she wrote is explained when no other is closer" {
   expect why_not("Int -> Text -> Bool", "Number.gcd")
     == ["No replacement can make Text the same as Int."]
 }
+
+test "a signature can be pasted with its full name" {
+  tab = open_tab("/?narrower=true")
+  tab.type("Type signature", "[(a, b)] -> ([a], [b])")
+  expected = tab.texts(css("article"))
+  tab.click("Clear the signature")
+  tab.type("Type signature", "{each("List.unzip ::", "Data.List.unzip :")} [(a, b)] -> ([a], [b])")
+  expect tab.texts(css("article")) == expected
+  expect tab.texts(css(".group-exact h3")) == ["List.unzip"]
+}
