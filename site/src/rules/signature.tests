@@ -1,3 +1,4 @@
+import ./samples
 import ./types { Variable, function, named, tuple }
 
 fn are_same(first: Str, second: Str) -> Bool { parse(first).type == parse(second).type }
@@ -79,4 +80,37 @@ test "a whole document that's pasted by mistake is refused without delay" {
   pasted = List.filled_by(200_000, at => "word{at}").join(" ")
   :mistaken(mistake) = reading_of(pasted) else panic("it's too long to be read")
   expect mistake.blamed == "word64" and mistake.message.starts_with("That's too long.")
+}
+
+// The type that's read, or else where the blame falls and why.
+fn outcome(text: Str) -> (Type?, Text) {
+  parsed = parse(text) catch e { return (none, "«{e.blamed}»{e.after} {e.message}") }
+  (parsed.type, "")
+}
+
+type Modules = List<u8> where it.size <= 40
+
+test "any function's name is ignored, under any modules, whatever comes after it" (
+  modules: Modules,
+  name: u8,
+  sample: samples.Outer,
+) {
+  names = awkward_names + ["List", "Data", "Maybe", "Ünï"]
+  path = modules.map(at => "{names[Int(at) % names.size]}.").join("")
+  plain_name = names[Int(name) % names.size]
+  longest = "T{" a".repeat(max_tokens - 1)}"
+  for colon in [":", "::", " : ", " ::\t"] {
+    for rest in [sample.write(), "{sample.write()} ->", longest, "{longest} a"] {
+      expect outcome(" {path}{plain_name}{colon}{rest}") == outcome(rest)
+    }
+
+    expect outcome("{path}{plain_name}{colon}") == outcome("{plain_name}{colon}")
+  }
+}
+
+test "nothing but one name is ignored" {
+  expect complaint("List unzip :: a") == "List unzip «::» a This isn't part of the notation."
+  expect complaint("a . b :: a") == "a «.» b :: a This isn't part of the notation."
+  expect complaint("a->b.c :: a") == "a->b«.»c :: a This isn't part of the notation."
+  expect complaint("a.b -> a") == "a«.»b -> a This isn't part of the notation."
 }
