@@ -26,12 +26,7 @@ pub fn parse(text: Str, owner: Owner = :person) -> Signature fails Mistake {
 }
 
 fn blame(word: Word, text: Str, message: Str) -> Mistake {
-  Mistake {
-    message,
-    before: text[..word.start],
-    blamed: word.text,
-    after: text[word.start + word.text.size..],
-  }
+  Mistake { message, before: text[..word.start], blamed: word.text, after: text[word.end()..] }
 }
 
 pub type Reading = blank | mistaken(Mistake) | understood(Signature)

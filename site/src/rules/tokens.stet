@@ -7,6 +7,8 @@ pub const max_tokens = 64
 // `start` counts bytes from the beginning of the signature.
 pub data Word { text: Text, start: Int }
 
+pub fn Word.end(self) -> Int { @start + @text.size }
+
 // A variable's number is the position of the first word that names it.
 pub type Token = variable(Int) | type_name(Text) | sign(Text)
 
@@ -37,8 +39,22 @@ pub fn split(text: Str) -> List<Word> {
     start += word.size
   }
 
-  if words.size > 2 and words[1].text is ":" | "::" { words.remove_range(0, 2) }
+  words.remove_range(0, module_word_count(words, text))
+  if words.size > 2 and words[1].is_colon() { words.remove_range(0, 2) }
   words
+}
+
+fn Word.is_colon(self) -> Bool { @text is ":" | "::" }
+
+// How many words there are before `unzip` in `Data.List.unzip ::`.
+fn module_word_count(words: [Word], text: Str) -> Int {
+  colon = words.find_where(word => word.is_colon()) else return 0
+  if colon == 0 { return 0 }
+  for c in text[words[0].start..words[colon - 1].end()].chars {
+    if not is_name_char(c) and c != '.' { return 0 }
+  }
+
+  colon - 1
 }
 
 fn is_type_name(word: Str) -> Bool {
