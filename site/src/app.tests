@@ -60,7 +60,16 @@ test "the signature is read back in words, or its mistake is marked" {
   expect tab.texts(css("#reading")) == ["Takes a list of papers. Returns a whole number."]
   tab.type("Type signature", "[Paper] => Int")
   expect tab.texts(css("#reading mark")) == ["=>"]
-  expect tab.is_visible("An arrow is written ->.")
+  expect tab.is_visible(fat_arrow_advice)
+}
+
+const fat_arrow_advice =
+  "An arrow is written ->. There are no type classes, so leave out a part like “Ord a =>”."
+
+test "a type class is refused, and she's told to leave it out" {
+  tab = open_tab("/")
+  tab.type("Type signature", each("Ord a => [a] -> [a]", "Int => Int"))
+  expect tab.texts(css("#reading mark")) == ["=>"] and tab.is_visible(fat_arrow_advice)
 }
 
 test "an example is a search that Back undoes and a reload keeps" {

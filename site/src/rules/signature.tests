@@ -50,12 +50,15 @@ test "any two names are read as two variables, with or without spaces round them
   }
 }
 
+const fat_arrow_advice = "An arrow is written ->. There are no type classes, so leave out a part like “Ord a =>”."
+
 test "a mistake is pointed out" {
   expect complaint("[a] ->") == "[a] ->«» A type is missing here, such as Int, [a] or _."
   expect complaint("(α, β] → α") == "(α, β«]» → α Expected a closing ) here."
   expect complaint("[a -> b") == "[a -> b«» Expected a closing ] here."
   expect complaint("[a] [b]") == "[a] «[»b] Expected an arrow here, written ->."
-  expect complaint("a => b") == "a «=>» b An arrow is written ->."
+  expect complaint("a => b") == "a «=>» b {fat_arrow_advice}"
+  expect complaint("a = b") == "a «=» b An arrow is written ->."
   expect complaint("a * b") == "a «*» b A pair is written (a, b)."
   expect complaint("a -> 🙂") == "a -> «🙂» This isn't part of the notation."
   expect complaint("a -> Maybe") == "a -> «Maybe» Maybe takes one type after it, as in (Maybe a)."
