@@ -50,7 +50,8 @@ test "any two names are read as two variables, with or without spaces round them
   }
 }
 
-const fat_arrow_advice = "An arrow is written ->. There are no type classes, so leave out a part like “Ord a =>”."
+const fat_arrow_advice =
+  "An arrow is written ->. There are no type classes, so leave out a part like “Ord a =>”."
 
 test "a mistake is pointed out" {
   expect complaint("[a] ->") == "[a] ->«» A type is missing here, such as Int, [a] or _."
@@ -116,4 +117,17 @@ test "nothing but one name is ignored" {
   expect complaint("a . b :: a") == "a «.» b :: a This isn't part of the notation."
   expect complaint("a->b.c :: a") == "a->b«.»c :: a This isn't part of the notation."
   expect complaint("a.b -> a") == "a«.»b -> a This isn't part of the notation."
+}
+
+// Real and Random are also the names of types here.
+const constraints: List<Text> = [
+  "Ord a", "Real a", "Random a", "Monad m", "MonadState s m", "Show (f a)", "(Eq a, Real b)",
+  "forall a. Num a", "sort :: Ord a", "Data.List.sort :: (Ord a)",
+]
+
+test "any constraint gets that advice, whatever it's on" (sample: samples.Outer) {
+  for constraint in constraints {
+    expect complaint("{constraint} => {sample.write()}")
+      == "{constraint} «=>» {sample.write()} {fat_arrow_advice}"
+  }
 }
