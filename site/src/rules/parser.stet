@@ -16,6 +16,14 @@ pub fn parse(all: [Token], owner: Owner) -> Type fails Unreadable {
   // This also limits how deep the calls go.
   proved require all.size <= max_tokens
 
+  // What comes before => may be a type class, so there's no use in blaming it as a type.
+  if all.find(:sign("=>")) is some(at) {
+    fail Unreadable {
+      at,
+      message: "An arrow is written ->. There are no type classes, so leave out a part like “Ord a =>”.",
+    }
+  }
+
   var parser = Parser { tokens: all, owner }
   whole = parser.read_type()
   left_over = all.get(parser.at) else return whole
@@ -123,7 +131,7 @@ fn Parser.unexpected(self, usual: Str) -> Unreadable {
 // A sign that's no part of the notation is most likely a habit from another language.
 table advice(sign: Str) -> Str? {
   "->" or "," or "_" or "(" or ")" or "[" or "]" => none
-  "-" or "=>" or "=" or ">" => "An arrow is written ->."
+  "-" or "=" or ">" => "An arrow is written ->."
   "*" or "×"                => "A pair is written (a, b)."
   "?"                       => "Write Maybe a for a value that may be missing, or _ for a type that you don't know."
   else                      => "This isn't part of the notation."
