@@ -503,3 +503,18 @@ test "a signature can be pasted with its full name" {
   expect tab.texts(css("article")) == expected
   expect tab.texts(css(".group-exact h3")) == ["List.unzip"]
 }
+
+const bracket_caution =
+  "Square brackets make a list here. A type's parts follow its name, as in List Float."
+
+test "square brackets right after a type's name get a caution" {
+  tab = open_tab("/")
+  tab.type("Type signature", each("List[Float] -> Float", "Text -> Optional[Int]"))
+  expect tab.is_visible("Nothing in the library fits this type.")
+  expect tab.texts(css(".alert")) == [bracket_caution]
+
+  for typed in ["Maybe [a] -> [a]", "[[Float]] -> Float"] {
+    tab.type("Type signature", typed)
+    expect tab.count(css(".alert")) == 0
+  }
+}
