@@ -518,3 +518,29 @@ test "square brackets right after a type's name get a caution" {
     expect tab.count(css(".alert")) == 0
   }
 }
+
+test "that's so for any type's name, wherever it is, and even if the signature is refused" {
+  set_time_limit(120s)
+  tab = open_tab("/")
+  for name in ["List", "Dict", "Int", "Ünknown"] {
+    for around in ["@[a]", "f :: a -> (@[[a]], @[b])", "@[Text, Int] -> Int", "@[]"] {
+      for gap in ["", " ", "\u{a0}"] {
+        tab.type("Type signature", around.replace("@", "{name}{gap}"))
+        expect tab.texts(css(".alert")).count(text => text == bracket_caution) == Int(gap == "")
+      }
+    }
+  }
+}
+
+test "it shows once whether or not there are earlier results, and not for other brackets" {
+  tab = open_tab("/?q=Dict[Text, Int]")
+  expect tab.texts(css(".alert")) == [bracket_caution] and tab.is_visible("The library")
+  tab.type("Type signature", "List[Float]")
+  tab.type("Type signature", "List[Float] ->")
+  expect tab.texts(css(".alert")) == [bracket_caution] and tab.is_visible(css("#still-showing"))
+
+  for typed in ["Int->[Int]", "List::[a]", "Map Int([a])", "Map a[b]", "Map _[b]", "Map [Int][b]"] {
+    tab.type("Type signature", typed)
+    expect tab.count(css(".alert")) == 0
+  }
+}
