@@ -1,9 +1,10 @@
 import widgets/shortcuts
 import widgets/toasts
+import ./rules/advice
 import ./rules/signature { Signature }
 import ./rules/spelling
 import ./views/catalog { Catalog }
-import ./views/matches { Matches }
+import ./views/matches { Cautions, Matches }
 import ./views/notation { Notation }
 import ./views/search_box { SearchBox }
 import ./views/type_text { TypeText }
@@ -23,6 +24,8 @@ view Page(edit q: Text = opening_query, edit only: Text = "", edit narrower: Boo
     :mistaken(_) => @last_whole
     :blank => none
   }
+
+  live cautions = advice.cautions(@q, @searched)
 
   task remember {
     restart on @reading
@@ -45,9 +48,17 @@ view Page(edit q: Text = opening_query, edit only: Text = "", edit narrower: Boo
       <div>
         if @searched is some(query) {
           if @reading is :mistaken(_) { <StillShowing query={query}/> }
-          <Matches query={query} ticks={edit @only} shows_narrower={edit @narrower}/>
+          <Matches
+            query={query}
+            cautions={@cautions}
+            ticks={edit @only}
+            shows_narrower={edit @narrower}
+          />
         } else {
-          <Catalog/>
+          <div class="stack">
+            <Cautions cautions={@cautions}/>
+            <Catalog/>
+          </div>
         }
       </div>
       <Notation/>

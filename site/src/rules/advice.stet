@@ -1,4 +1,4 @@
-// Help for a signature that can be read, but may not be quite what she meant.
+// Help for a signature that may not be quite what she meant.
 import ./arrangements
 import ./facets
 import ./library
@@ -9,8 +9,15 @@ import ./tokens
 import ./types { Type, Variable }
 import ./vocabulary
 
-pub fn cautions(query: Signature) -> List<Text> {
+// `searched` is the signature whose results are showing, which is an earlier one or none if `typed`
+// can't be read.
+pub fn cautions(typed: Str, searched: Signature?) -> List<Text> {
   var found = List<Text>()
+  if tokens.has_bracket_against_name(typed) {
+    found.push("Square brackets make a list here. A type's parts follow its name, as in List Float.")
+  }
+
+  query = searched else return found
   for inner in query.type.nested() {
     if caution(inner, query) is some(text) and not found.has(text) { found.push(text) }
   }

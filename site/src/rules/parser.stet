@@ -132,7 +132,7 @@ fn Parser.unexpected(self, usual: Str) -> Unreadable {
 table advice(sign: Str) -> Str? {
   "->" or "," or "_" or "(" or ")" or "[" or "]" => none
   "-" or "=" or ">" => "An arrow is written ->."
-  "*" or "×"                => "A pair is written (a, b)."
-  "?"                       => "Write Maybe a for a value that may be missing, or _ for a type that you don't know."
-  else                      => "This isn't part of the notation."
+  "*" or "×"        => "A pair is written (a, b)."
+  "?"               => "Write Maybe a for a value that may be missing, or _ for a type that you don't know."
+  else              => "This isn't part of the notation."
 }

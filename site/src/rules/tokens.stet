@@ -62,6 +62,11 @@ fn is_type_name(word: Str) -> Bool {
   false
 }
 
+// As in `List[Float]`. The tokens can't tell that from `List [Float]`.
+pub fn has_bracket_against_name(text: Str) -> Bool {
+  split(text).any(word => text[word.end()..].starts_with("[") and is_type_name(word.text))
+}
+
 pub fn is_variable_name(word: Str) -> Bool {
   for first in word.chars {
     return is_name_char(first) and not first.is_digit() and not is_type_name(word) and word != "_"

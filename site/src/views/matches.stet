@@ -9,7 +9,7 @@ import ./results { Results }
 import ./why_not { WhyNot }
 import ./working { Working }
 
-pub view Matches(query: Signature, edit ticks: Text, edit shows_narrower: Bool) {
+pub view Matches(query: Signature, cautions: [Text], edit ticks: Text, edit shows_narrower: Bool) {
   var explained: Entry? = none
   live unified = search(query.type, library.entries)
   live found = if @shows_narrower { @unified } else { facets.without_narrower(@unified) }
@@ -37,7 +37,7 @@ pub view Matches(query: Signature, edit ticks: Text, edit shows_narrower: Bool) 
       }
     </div>
     <div class="results">
-      for caution in advice.cautions(query) { <div class="alert warning">{caution}</div> }
+      <Cautions cautions={cautions}/>
       if @found.is_empty() {
         <p class="nothing">"Nothing in the library fits this type."</p>
       } else if @shown.is_empty() {
@@ -59,6 +59,10 @@ pub view Matches(query: Signature, edit ticks: Text, edit shows_narrower: Bool) 
   if @explained is some(entry) {
     <Working query={query} entry={entry} on.close={@explained = none}/>
   }
+}
+
+pub view Cautions(cautions: [Text]) {
+  for caution in cautions { <div class="alert warning">{caution}</div> }
 }
 
 view FacetList(facet: Facet, options: [Option], on.toggle: Choice) {
