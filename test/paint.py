@@ -55,7 +55,12 @@ def look(scenes, selector):
 
 
 def paint_beside_the_table():
-    scenes = ['tab = open_tab("/?q="); tab.resize(1280, 700)']
+    scenes = [
+        f'tab = open_tab("/?q="); tab.resize({width}, 800); tab.set_dark_mode({is_dark}); '
+        'tab.hover(css("tbody tr:first-child a"))'
+        for width in (390, 660, 800, 1280)
+        for is_dark in ("false", "true")
+    ]
     for scene, rows, (left, top, right, bottom) in look(scenes, "table"):
         for row in rows[top:bottom]:
             if set(row[left - 14 : left] + row[right : right + 14]) != {row[0]}:
