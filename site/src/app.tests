@@ -544,3 +544,9 @@ test "it shows once whether or not there are earlier results, and not for other 
     expect tab.count(css(".alert")) == 0
   }
 }
+
+test "on a phone, the opening signature shows whole in its field" {
+  tab = open_tab("/")
+  tab.resize(390, 800)
+  expect not tab.overflows_horizontally("Type signature")
+}
