@@ -545,8 +545,12 @@ test "it shows once whether or not there are earlier results, and not for other 
   }
 }
 
-test "on a phone, the opening signature shows whole in its field" {
+test "the opening signature shows whole in its field at any width, focused or not" {
+  set_time_limit(120s)
   tab = open_tab("/")
-  tab.resize(390, 800)
-  expect not tab.overflows_horizontally("Type signature")
+  if each(false, true) { tab.focus("Type signature") }
+  for width in 350..=1290 by 20 {
+    tab.resize(width, 800)
+    expect not tab.overflows_horizontally("Type signature")
+  }
 }
