@@ -52,3 +52,8 @@ nav :focus-visible { outline-color: #f5c26b }
   .field > :global(svg) { display: none }
   #reading { font-size: 1rem }
 }
+
+/* Narrower letters and not smaller ones, since an iPhone zooms in on a field with text under 16px. */
+@media (width < 32rem) {
+  input { font-family: var(--font-sans) }
+}
