@@ -68,5 +68,12 @@ def paint_beside_the_table():
                 break
 
 
-faults = list(paint_beside_the_table())
+def invisible_blanks():
+    scenes = ['tab = open_tab("/?q=_"); tab.resize(1280, 300)']
+    for scene, rows, (left, top, right, bottom) in look(scenes, "#signature"):
+        if len({pixel for row in rows[top:bottom] for pixel in row[left:right]}) == 1:
+            yield f"The field looks empty, after {scene}"
+
+
+faults = [*paint_beside_the_table(), *invisible_blanks()]
 sys.exit("\n".join(faults) or None)
