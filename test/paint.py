@@ -69,7 +69,8 @@ def paint_beside_the_table():
 
 
 def invisible_blanks():
-    scenes = ['tab = open_tab("/?q=_"); tab.resize(1280, 300)']
+    # The text grows with the window, and only some sizes lose their lowest line.
+    scenes = [f'tab = open_tab("/?q=_"); tab.resize({width}, 300)' for width in range(380, 1100, 100)]
     for scene, rows, (left, top, right, bottom) in look(scenes, "#signature"):
         if len({pixel for row in rows[top:bottom] for pixel in row[left:right]}) == 1:
             yield f"The field looks empty, after {scene}"
