@@ -17,14 +17,15 @@ search { display: grid; grid-template-columns: minmax(0, 1fr) auto; gap: 0.7rem 
 input {
   flex: 1;
   min-width: 0;
-  height: 2.9rem;
+  /* The line sets the height. Given one of its own, Chromium's field can cut off underscores. */
+  height: auto;
   padding: 0;
   border: 0;
   outline: 0;
   background: none;
   box-shadow: none;
   color: var(--foreground);
-  font: clamp(1rem, 2.4vw, 1.45rem)/1.6 var(--font-code);
+  font: clamp(1rem, 2.4vw, 1.45rem)/2.9rem var(--font-code);
   font-variant-ligatures: none;
 }
 
