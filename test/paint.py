@@ -26,7 +26,9 @@ def read_png(path):
         method, row = raw[y * stride], bytearray(raw[y * stride + 1 : (y + 1) * stride])
         for x, up in enumerate(above):
             left, corner = (row[x - step], above[x - step]) if x >= step else (0, 0)
-            if method == 4:
+            if method == 4 and left == corner:
+                guess = up  # The same answer as below, much sooner.
+            elif method == 4:
                 guess = min(left, up, corner, key=lambda near: abs(left + up - corner - near))
             else:
                 guess = (0, left, up, (left + up) // 2)[method]
