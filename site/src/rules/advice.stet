@@ -14,7 +14,9 @@ import ./vocabulary
 pub fn cautions(typed: Str, searched: Signature?) -> List<Text> {
   var found = List<Text>()
   if tokens.has_bracket_against_name(typed) {
-    found.push("Square brackets make a list here. A type's parts follow its name, as in List Float.")
+    found.push(
+      "Square brackets make a list here. A type's parts follow its name, as in List Float."
+    )
   }
 
   query = searched else return found
