@@ -1,5 +1,6 @@
-// Writes the line of code that turns a rearranged function into the one that she asked for.
+// Writes the line of code that turns a rearranged function or a recipe into what she asked for.
 import ./arrangements { Arrangement, Grouping }
+import ./recipes { Recipe }
 import ./types { Type }
 import ./vocabulary
 
@@ -8,6 +9,15 @@ pub fn definition(function_name: Str, way: Arrangement) -> Text {
   call = "{function_name}{written(way.passed, names)}"
   "wanted{written(way.given, names)} = {if way.swaps_result { "Pair.swap ({call})" } else { call }}"
 }
+
+pub fn recipe_definition(recipe: Recipe) -> Text {
+  names = value_names(recipe.query.arguments())
+  (call, outer, inner) = (recipe.call, recipe.outer.full_name(), recipe.inner.full_name())
+  made = if call.inside.is_empty() { inner } else { "({inner}{listed(call.inside, names)})" }
+  "wanted {names.join(" ")} = {outer}{listed(call.before, names)} {made}{listed(call.after, names)}"
+}
+
+fn listed(positions: [Int], names: [Text]) -> Text { positions.map(at => " {names[at]}").join("") }
 
 fn written(grouping: Grouping, names: [Text]) -> Text {
   var text = ""

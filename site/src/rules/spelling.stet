@@ -1,8 +1,10 @@
 // Writes types back in the notation.
+import ./recipes { Recipe }
 import ./signature { Signature }
 import ./types { Former, Type, Variable }
 
-const greek: List<Text> = ["α", "β", "γ", "δ", "ε", "ζ"]
+// There are enough for the two functions of a recipe.
+const greek: List<Text> = ["α", "β", "γ", "δ", "ε", "ζ", "η", "θ"]
 pub const latin: List<Text> = ["a", "b", "c", "d", "e", "f"]
 
 pub type Names = Map<Variable, Text>
@@ -31,6 +33,11 @@ pub fn names_for_match(query: Signature, wanted: Type, offered: Type) -> Names {
 
   for variable, letter in library_names(offered) { names[variable] = unused(letter, query.words) }
   names
+}
+
+// The outer function's letters come first, and the inner's go on from there.
+pub fn names_for_recipe(query: Signature, recipe: Recipe) -> Names {
+  names_for_match(query, query.type, types.tuple([recipe.outer.type, recipe.inner_type()]))
 }
 
 fn unused(name: Str, taken: [Text]) -> Text {
