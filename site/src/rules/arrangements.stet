@@ -53,7 +53,13 @@ pub spec fn crossed_pairs(passed: Grouping) -> Int {
 pub fn Arrangement.crossings(self) -> Int {
   claim result == crossed_pairs(@passed)
 
-  order = @passed.flat_map(group => group)
+  crossings_in(@passed)
+}
+
+pub fn crossings_in(passed: Grouping) -> Int {
+  claim result == crossed_pairs(passed)
+
+  order = passed.flat_map(group => group)
   var total = 0
   for at, value in order { total += order[..at].count(earlier => earlier > value) }
   total
@@ -203,7 +209,8 @@ fn grouped(order: [Int], widths: [Int]) -> Grouping {
   groups
 }
 
-fn orders(positions: [Int]) -> List<List<Int>> {
+// Every order, from the one that's given to its reverse, as a dictionary would list them.
+pub fn orders(positions: [Int]) -> List<List<Int>> {
   if positions.is_empty() { return [[]] }
   positions.flat_map(
     first => orders(positions.filter(other => other != first)).map(rest => [first] + rest)

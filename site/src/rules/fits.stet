@@ -226,7 +226,7 @@ pub fn Fit.shown_arrangement(self) -> Arrangement? {
 }
 
 // Lower is better. Within a group, fewer adjustments win, then smaller replacements, and then less
-// movement. She doesn't mind what fills a blank, so that isn't counted.
+// movement.
 pub fn Fit.rank(self) -> (Int, Int, Int, Int) {
   claim result.0 == match @group() {
     :exact => 0
@@ -245,8 +245,13 @@ pub fn Fit.rank(self) -> (Int, Int, Int, Int) {
       0
     }
 
-  replaced_size = @replacements()
+  size = replaced_size(@replacements())
+  (Int(@group()), @adjustments.size, size, @arrangement?.movement() else 0)
+}
+
+// She doesn't mind what fills a blank, so that isn't counted.
+pub fn replaced_size(replacements: [Replacement]) -> Int {
+  replacements
     .filter(replacement => replacement.variable.owner != :blank)
     .sum(replacement => replacement.value.size())
-  (Int(@group()), @adjustments.size, replaced_size, @arrangement?.movement() else 0)
 }

@@ -1,4 +1,6 @@
 // Whether two functions do the job together, when they're called in one particular way.
+import ./arrangements
+import ./fits
 import ./library { Entry }
 import ./replacing { Replacement, apply }
 import ./tokens
@@ -60,4 +62,15 @@ fn replacements_in(whole: Type, steps: [Replacement]) -> List<Replacement> {
     .sorted_by(variable => (variable.owner != :library, variable.number))
     .map(variable => Replacement { variable, value: apply(:variable(variable), steps) })
     .filter(replacement => replacement.value != :variable(replacement.variable))
+}
+
+// Lower is better. A function that takes anything fits almost anywhere, and is seldom what she
+// means, so its recipes come last. Then smaller replacements win, and then less movement.
+pub fn Recipe.rank(self) -> (Bool, Int, Int) {
+  movement = arrangements.crossings_in([@call.before, @call.inside, @call.after])
+  (takes_anything(@outer) or takes_anything(@inner), fits.replaced_size(@replacements), movement)
+}
+
+fn takes_anything(entry: Entry) -> Bool {
+  entry.type.arguments().all(argument => argument is :variable(_))
 }

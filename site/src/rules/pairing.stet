@@ -1,0 +1,101 @@
+// Finds every recipe for a type, the closest first.
+import ./arrangements
+import ./fits { Fit }
+import ./library { Entry }
+import ./recipes { Call, Recipe }
+import ./replacing { apply }
+import ./types { Type }
+import ./unification { unify }
+
+const max_arguments = 4
+
+// `singles` is all that the search for single functions found, before any filter. The sort is
+// stable, so ties stay in the library's order, of the outer function and then of the inner.
+pub fn find(query: Type, entries: [Entry], singles: [Fit]) -> List<Recipe> {
+  if not is_sought(query) { return [] }
+  usable = entries.filter(entry => is_usable(entry, singles))
+  inners = usable.map(entry => Inner {
+    entry,
+    type: recipes.set_apart(entry.type),
+    argument_count: entry.type.arguments().size,
+  })
+
+  usable.flat_map(outer => with_outer(query, outer, inners)).sorted_by(recipe => recipe.rank())
+}
+
+fn is_sought(query: Type) -> Bool {
+  arguments = query.arguments()
+  1 <= arguments.size <= max_arguments
+    and not is_blank(query.returned())
+    and not arguments.any(is_blank)
+}
+
+fn is_blank(whole: Type) -> Bool { whole is :variable(variable) and variable.owner == :blank }
+
+fn is_usable(entry: Entry, singles: [Fit]) -> Bool {
+  entry.module != "Function"
+    and entry.full_name() != "Map.empty"
+    and not singles.any(fit => fit.entry == entry and fit.group() != :narrower)
+}
+
+// What's asked of a function for each opening, worked out just once.
+data Inner { entry: Entry, type: Type, argument_count: Int }
+
+// A call that suits the outer function, and what it leaves for the inner one to be.
+data Opening { call: Call, type: Type, argument_count: Int }
+
+fn Opening.suits(self, inner: Inner) -> Bool {
+  inner.argument_count == @argument_count and unify(@type, inner.type).conflict is none
+}
+
+// Each inner function's best call. The first wins a tie.
+fn with_outer(query: Type, outer: Entry, inners: [Inner]) -> List<Recipe> {
+  openings = openings_of(query, outer.type)
+  inners.filter_map(inner => {
+    openings
+      .filter(opening => opening.suits(inner))
+      .filter_map(opening => recipes.attempt(query, outer, inner.entry, opening.call))
+      .min_by(recipe => recipe.rank())
+  })
+}
+
+// Most outer functions have none, which rules out all of their pairs at once.
+fn openings_of(query: Type, outer: Type) -> List<Opening> {
+  fixed = with_hers_fixed(query)
+  calls(query.arguments().size, outer.arguments().size).filter_map(call => {
+    (for_outer, for_inner) = call.wanted(fixed, outer)
+    found = unify(for_outer, outer)
+    if found.conflict is not none { return none }
+    argument_count = call.inside.size + call.place(outer).arguments().size
+    Opening { call, type: apply(for_inner, found.steps), argument_count }
+  })
+}
+
+// Makes each of her variables a type of its own, with a name that she can't write. Unifying then
+// stops where it would replace one. Going on could multiply the types' sizes, for every pair.
+fn with_hers_fixed(whole: Type) -> Type {
+  match whole {
+    :variable(variable) => if variable.owner == :person {
+      types.named("{variable.number}")
+    } else {
+      whole
+    }
+    :built(former, parts) => :built(former, parts.map(part => with_hers_fixed(part)))
+  }
+}
+
+// Every way to share her arguments between the two functions, with the earlier places first.
+fn calls(her_count: Int, outer_count: Int) -> List<Call> {
+  inside_count = her_count - (outer_count - 1)
+  if inside_count < 0 { return [] }
+  orders = arrangements.orders(List.filled_by(her_count, at => at))
+  var found = List<Call>()
+  for place in 0..outer_count {
+    end = place + inside_count
+    for order in orders {
+      found.push(Call { before: order[..place], inside: order[place..end], after: order[end..] })
+    }
+  }
+
+  found
+}
