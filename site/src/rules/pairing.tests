@@ -94,3 +94,19 @@ test "none is sought for no argument or five, or for a bare blank among others" 
   expect called("Int -> Char -> Int -> Char -> Text -> Text") == []
   expect called("Text") == []
 }
+
+// The one recipe in a library of just these two types.
+fn best_call(typed: Str, outer: Str, inner: Str) -> Text {
+  entries = [("outer", outer), ("inner", inner)].map(((name, written)) => {
+    Entry { module: "M", name, type: signature.parse(written, owner: :library).type, summary: "" }
+  })
+
+  [recipe] = find(signature.parse(typed).type, entries, []) else panic("there should be one")
+  adapter.recipe_definition(recipe)
+}
+
+test "in a tie the inner takes the earlier place, and then her earlier argument goes first" {
+  expect best_call("A -> A -> R", "A -> A -> R", "A -> A") == "wanted x y = M.outer (M.inner x) y"
+  expect best_call("A -> B -> A -> R", "a -> X -> b -> R", "A -> X")
+    == "wanted x y z = M.outer x (M.inner z) y"
+}

@@ -259,3 +259,100 @@ fn call_with(values: [(Int, Type)], groups: [List<Int>], returned: Type) -> Call
   if is_regrouped { call.adjustments.push(:regrouped) }
   call
 }
+
+// `order` has the positions of her arguments, as they come in the call. The rank is whether a
+// function takes anything, the replacements' size, and the movement.
+pub data Pairing { outer: Text, inner: Text, place: Int, order: List<Int>, rank: (Bool, Int, Int) }
+
+// Tries every call of every two functions.
+pub fn recipes(query: Type, entries: [Entry]) -> List<Pairing> {
+  (hers, her_result) = taken_apart(query)
+  if hers.size < 1 or hers.size > 4 { return [] }
+  for part in hers + [her_result] {
+    if part is :variable(variable) and variable.owner == :blank { return [] }
+  }
+
+  fitting =
+    search(query, entries).filter(each => each.closest[0].rank.0 < 3).map(each => each.entry)
+  allowed = entries.filter(entry => {
+    not fitting.has(entry)
+      and entry.module != "Function"
+      and (entry.module, entry.name) != ("Map", "empty")
+  })
+
+  orders = dealings(List.filled_by(hers.size, at => at))
+    .filter(groups => groups.size == hers.size)
+    .map(groups => groups.map(group => group[0]))
+  var found = List<Pairing>()
+  for outer in allowed {
+    if solve(her_result, taken_apart(outer.type).1, may_replace_hers: false) is none { continue }
+    for inner in allowed {
+      best = pairings(query, outer, inner, orders)
+          .min_by(each => (each.rank, each.place, each.order))
+        else continue
+      found.insert(found.count(earlier => earlier.rank <= best.rank), best)
+    }
+  }
+
+  found
+}
+
+fn pairings(query: Type, outer: Entry, inner: Entry, orders: [List<Int>]) -> List<Pairing> {
+  (hers, her_result) = taken_apart(query)
+  (places, outer_result) = taken_apart(outer.type)
+  inner_arguments = taken_apart(inner.type).0
+  var found = List<Pairing>()
+  for place, place_type in places {
+    given = inner_arguments.size - count_of(place_type)
+    if given < 0 or given + places.size - 1 != hers.size { continue }
+    (takes, makes) = partly_given(second_copy(inner.type), given)
+    needed = places[..place] + takes + places[place + 1..]
+    for order in orders {
+      chosen = solve(
+        :built(:tuple, order.map(at => hers[at]) + [her_result, makes]),
+        :built(:tuple, needed + [outer_result, place_type]),
+        may_replace_hers: false,
+      ) else continue
+      var replaced_size = 0, movement = 0
+      for variable, value in chosen {
+        if variable.owner != :blank { replaced_size += size_of(value) }
+      }
+
+      for at, first in order { movement += order[at..].count(second => second < first) }
+      rank = (are_bare(places) or are_bare(inner_arguments), replaced_size, movement)
+      found.push(Pairing { outer: outer.full_name(), inner: inner.full_name(), place, order, rank })
+    }
+  }
+
+  found
+}
+
+fn are_bare(arguments: [Type]) -> Bool { not arguments.any(argument => argument is :built(_, _)) }
+
+fn second_copy(whole: Type) -> Type {
+  filled(
+    whole,
+    Map.of(
+      leaves(whole),
+      each => (each, Type.variable(Variable { ..each, number: -1 - each.number })),
+    ),
+  )
+}
+
+// The first few arguments, and what's left once they're given.
+fn partly_given(whole: Type, count: Int) -> (List<Type>, Type) {
+  if count == 0 { return ([], whole) }
+  :built(:function, [first, rest]) = whole else panic("it doesn't take that many")
+  (others, left) = partly_given(rest, count - 1)
+  ([first] + others, left)
+}
+
+// The most general type of the two functions together, if the inner suits that place.
+pub fn joined(outer: Type, place: Int, inner: Type) -> Type? {
+  (places, returned) = taken_apart(outer)
+  given = count_of(inner) - count_of(places[place])
+  if given < 0 { return none }
+  (takes, makes) = partly_given(second_copy(inner), given)
+  chosen = try solve(makes, places[place])
+  filled(types.function(places[..place] + takes + places[place + 1..], returned), chosen)
+}
