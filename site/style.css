@@ -18,6 +18,7 @@
   --general: light-dark(#5b46c2, #b3a5ff);
   --rearranged: light-dark(#a35400, #f5b355);
   --narrower: light-dark(#66625a, #aaa69e);
+  --recipes: light-dark(#0a6c78, #5fd0dc);
 }
 
 body { background: var(--paper) }
@@ -27,6 +28,7 @@ code { font-family: var(--font-code); font-variant-ligatures: none }
 .group-general { --tone: var(--general) }
 .group-rearranged { --tone: var(--rearranged) }
 .group-narrower { --tone: var(--narrower) }
+.group-recipes { --tone: var(--recipes) }
 
 .eyebrow {
   color: var(--muted-foreground);

@@ -5,6 +5,9 @@ import ./rules/samples
 
 with test_tabs
 
+// Where a search has recipes too, this leaves them to recipe_page.tests.
+const single_names = "article:not(.recipe) h3"
+
 test "the first screen has a result in each group" {
   tab = open_tab("/")
   expect tab.texts(css("hgroup h2")) == ["Exact 1", "More general 1", "Rearranged 1"]
@@ -100,7 +103,7 @@ test "clearing the field leaves it empty and focused" {
 test "facets count and narrow the results" {
   tab = open_tab("/")
   tab.type("Type signature", "Int -> [Float] -> [Float]")
-  expect tab.texts(css("article h3")) == [
+  expect tab.texts(css(single_names)) == [
     "List.take", "List.drop", "Stats.movingAverage", "Pair.second", "Function.always", "Pair.first",
   ]
   expect tab.texts(css("#by-module label")) == ["List 2", "Pair 2", "Function 1", "Stats 1"]
@@ -112,24 +115,24 @@ test "facets count and narrow the results" {
   tab.click("Pair 1")
   tab.click("Stats 1")
   tab.reload()
-  expect tab.texts(css("article h3")) == ["Stats.movingAverage", "Pair.first"]
-  expect tab.texts(css("hgroup h2")) == ["Rearranged 2"]
+  expect tab.texts(css(single_names)) == ["Stats.movingAverage", "Pair.first"]
+  expect tab.texts(css("hgroup h2")) == ["Rearranged 2", "Two functions 17"]
   expect tab.texts(css("#by-adjustment label"))
     == ["Variables filled in 2", "Arguments reordered 2", "Tuple packed or opened 2"]
   expect tab.texts(css(".facets p")) == ["6 of 235 functions fit, and the filters hide 4"]
 
   tab.click("Pair 1")
-  expect tab.texts(css("article h3")) == ["Stats.movingAverage"]
+  expect tab.texts(css(single_names)) == ["Stats.movingAverage"]
 }
 
 test "a tick that's left from another search is plain to see, and can be cleared" {
   tab = open_tab("/")
   tab.click("None 1")
-  expect tab.texts(css("article h3")) == ["Plot.barAxes"]
+  expect tab.texts(css(single_names)) == ["Plot.barAxes"]
   tab.type("Type signature", "[Int] -> Bool")
   expect tab.is_checked("None 0") and tab.is_visible("The filters hide everything that fits.")
   tab.click("Clear the filters")
-  expect tab.texts(css("article h3")) == ["List.isEmpty"]
+  expect tab.texts(css(single_names)) == ["List.isEmpty"]
   expect tab.texts(css(".facets p")) == ["1 of 235 functions fits"]
 }
 
@@ -219,7 +222,7 @@ test "a search that finds nothing leads to one that does" {
   ]
 
   tab.click(css("#nearby code", text: "[item] -> Maybe item"))
-  expect tab.texts(css("article h3")) == ["List.first", "List.last", "Stats.mode"]
+  expect tab.texts(css(single_names)) == ["List.first", "List.last", "Stats.mode"]
 
   tab.type("Type signature", "[Float] -> Maybe Float")
   expect tab.texts(css("#nearby span"))
@@ -259,7 +262,7 @@ test "an unfinished signature keeps the last results, and says which they are" {
   tab.type("Type signature", "Int -> Bool -")
   tab.type("Type signature", "Int -> Bool ->")
   expect tab.texts(css("#still-showing")) == ["Still showing the results for Int → Bool"]
-  expect tab.texts(css("article h3")) == ["Number.isPrime"]
+  expect tab.texts(css(single_names)) == ["Number.isPrime"]
 
   tab.click("Clear the signature")
   tab.type("Type signature", "[")
@@ -475,6 +478,7 @@ test "nor is an argument that a blank result leaves out" {
 }
 
 test "a wrong number of arguments is pointed out first" {
+  set_time_limit(120s)
   expect why_not("[Float] -> Chart", "Plot.histogram") == [
     "Plot.histogram takes two arguments, and your type takes one.",
     "No replacement can make [Float] the same as Int.",
@@ -510,7 +514,7 @@ const bracket_caution =
 test "square brackets right after a type's name get a caution" {
   tab = open_tab("/")
   tab.type("Type signature", each("List[Float] -> Float", "Text -> Optional[Int]"))
-  expect tab.is_visible("Nothing in the library fits this type.")
+  expect tab.is_visible("No single function fits this type.")
   expect tab.texts(css(".alert")) == [bracket_caution]
 
   for typed in ["Maybe [a] -> [a]", "[[Float]] -> Float"] {

@@ -80,6 +80,7 @@ test "the recipes for loose signatures are the plain version's" {
     "a -> [_]",
     "(_, _) -> (_, _)",
     "[Float] -> Float",
+    "Int -> [Float] -> [Float]",
     "[a] -> a",
     "[a] -> [a] -> [_]",
     "Int -> Int -> Text",

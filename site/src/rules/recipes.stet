@@ -30,6 +30,9 @@ pub type Recipe {
   pub readonly passed: Type,
 }
 
+// No two recipes for one type have the same title.
+pub fn Recipe.title(self) -> Text { "{@outer.full_name()} with {@inner.full_name()}" }
+
 pub fn Recipe.inner_type(self) -> Type { set_apart(@inner.type) }
 
 // Gives the inner function variables of its own, even if it's the outer one too. No variable that's

@@ -1,29 +1,28 @@
-// One function that fits, with the replacements that make it so.
+// One function that fits, or one recipe, with the replacements that make it so.
+import icons { Icon }
+import ../rules/adapter
 import ../rules/fits { Fit }
+import ../rules/library { Entry }
+import ../rules/recipes { Recipe }
+import ../rules/replacing { Replacement }
 import ../rules/signature { Signature }
-import ../rules/spelling
+import ../rules/spelling { Names }
+import ../rules/types { Type }
 import ./type_text { ReplacementText, TypeText }
-import ./wiring { Lengthening, Rearrangement }
+import ./wiring { CodeLine, Lengthening, Rearrangement }
 
 pub view Card(query: Signature, fit: Fit, on.explain) {
   names = spelling.names_for_match(query, fit.wanted, fit.entry.type)
-  replacements = fit.replacements()
 
   <article class="group-{fit.group().name}">
     <header>
-      <h3><span>"{fit.entry.module}."</span>{fit.entry.name}</h3>
+      <h3><Name entry={fit.entry}/></h3>
       for adjustment in fit.adjustments { <span class="adjustment">{adjustment.label}</span> }
     </header>
     <p class="offered"><TypeText whole={fit.entry.type} names={names}/></p>
     <p class="summary">{fit.entry.summary}</p>
     <footer>
-      if not replacements.is_empty() {
-        <ul class="replacements" aria-label="Replacements">
-          for at, replacement in replacements key at {
-            <li><ReplacementText replacement={replacement} names={names}/></li>
-          }
-        </ul>
-      }
+      <Replacements replacements={fit.replacements()} names={names}/>
       <button
         class="link"
         aria-label="Show the steps for {fit.entry.full_name()}"
@@ -37,4 +36,43 @@ pub view Card(query: Signature, fit: Fit, on.explain) {
       <Rearrangement function_name={fit.entry.full_name()} way={way} names={names}/>
     }
   </article>
+}
+
+pub view RecipeCard(query: Signature, recipe: Recipe) {
+  names = spelling.names_for_recipe(query, recipe)
+
+  <article class="recipe">
+    <h3><Name entry={recipe.outer}/><span>" with "</span><Name entry={recipe.inner}/></h3>
+    <div class="line">
+      <CodeLine code={adapter.recipe_definition(recipe)} called={recipe.title()}/>
+    </div>
+    <Ingredient entry={recipe.outer} offered={recipe.outer.type} names={names}/>
+    <p class="passed">
+      <Icon name={icons.arrow_up}/>
+      <span>"gets " <TypeText whole={recipe.passed} names={names}/> " from"</span>
+    </p>
+    <Ingredient entry={recipe.inner} offered={recipe.inner_type()} names={names}/>
+    <Replacements replacements={recipe.replacements} names={names}/>
+  </article>
+}
+
+view Ingredient(entry: Entry, offered: Type, names: Names) {
+  <div class="ingredient">
+    <h4><Name entry={entry}/></h4>
+    <p class="offered"><TypeText whole={offered} names={names}/></p>
+    <p class="summary">{entry.summary}</p>
+  </div>
+}
+
+view Name(entry: Entry) {
+  <span>"{entry.module}."</span>{entry.name}
+}
+
+view Replacements(replacements: [Replacement], names: Names) {
+  if replacements.is_empty() { return }
+  <ul class="replacements" aria-label="Replacements">
+    for at, replacement in replacements key at {
+      <li><ReplacementText replacement={replacement} names={names}/></li>
+    }
+  </ul>
 }

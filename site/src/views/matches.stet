@@ -2,10 +2,11 @@
 import ../rules/advice
 import ../rules/facets { Choice, Facet, Option }
 import ../rules/library { Entry }
+import ../rules/pairing
 import ../rules/search { search }
 import ../rules/signature { Signature }
 import ./nearby { Nearby }
-import ./results { Results }
+import ./results { Recipes, Results }
 import ./why_not { WhyNot }
 import ./working { Working }
 
@@ -13,6 +14,7 @@ pub view Matches(query: Signature, cautions: [Text], edit ticks: Text, edit show
   var explained: Entry? = none
   live unified = search(query.type, library.entries)
   live found = if @shows_narrower { @unified } else { facets.without_narrower(@unified) }
+  live recipes = pairing.find(query.type, library.entries, @unified)
   live filters = facets.from_words(@ticks)
   live shown = @filters.keep(@found)
   live narrower_count = @unified.count(fit => fit.group() == :narrower)
@@ -38,8 +40,10 @@ pub view Matches(query: Signature, cautions: [Text], edit ticks: Text, edit show
     </div>
     <div class="results">
       <Cautions cautions={cautions}/>
-      if @found.is_empty() {
+      if @found.is_empty() and @recipes.is_empty() {
         <p class="nothing">"Nothing in the library fits this type."</p>
+      } else if @found.is_empty() {
+        <p class="nothing">"No single function fits this type."</p>
       } else if @shown.is_empty() {
         <p class="nothing">"The filters hide everything that fits."</p>
       }
@@ -52,6 +56,7 @@ pub view Matches(query: Signature, cautions: [Text], edit ticks: Text, edit show
           </button>
         </p>
       }
+      <Recipes query={query} shown={@recipes}/>
       <Nearby suggestions={@nearby}/>
       <WhyNot on.pick={@explained = value}/>
     </div>

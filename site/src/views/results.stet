@@ -1,8 +1,9 @@
-// The functions that fit, under a heading for each group.
+// The functions that fit, under a heading for each group, and the recipes under theirs.
 import ../rules/fits { Fit, Group }
 import ../rules/library { Entry }
+import ../rules/recipes { Recipe }
 import ../rules/signature { Signature }
-import ./card { Card }
+import ./card { Card, RecipeCard }
 
 table title(group: Group) -> Str {
   :exact      => "Exact"
@@ -30,4 +31,15 @@ pub view Results(query: Signature, shown: [Fit], on.explain: Entry) {
     }
     <Card query={query} fit={fit} on.explain={on.explain(fit.entry)}/>
   }
+}
+
+pub view Recipes(query: Signature, shown: [Recipe]) {
+  if shown.is_empty() { return }
+  <section id="recipes" class="group-recipes" aria-label="Two functions">
+    <hgroup>
+      <h2>"Two functions " <span>"{shown.size}"</span></h2>
+      <p>"One makes an argument for the other."</p>
+    </hgroup>
+    for recipe in shown key recipe.title() { <RecipeCard query={query} recipe={recipe}/> }
+  </section>
 }

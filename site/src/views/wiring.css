@@ -24,7 +24,8 @@ figure { display: grid; grid-template-columns: 5.8rem minmax(0, max-content); al
 svg { grid-column: 2; width: 100%; height: 2.3rem }
 path { fill: none; stroke: var(--tone); stroke-width: 1.75; vector-effect: non-scaling-stroke }
 
-p { display: flex; align-items: center; justify-content: space-between; margin: 0; padding: 0.2rem 0.3rem 0.2rem 0.75rem; border-top: 1px solid var(--border) }
+p { display: flex; align-items: center; justify-content: space-between; margin: 0; padding: 0.2rem 0.3rem 0.2rem 0.75rem }
+figure + p { border-top: 1px solid var(--border) }
 .adapter { padding: 0; background: none; font-size: 0.85rem }
 
 @media (width < 46rem) {

@@ -60,17 +60,17 @@ pub view Rearrangement(function_name: Str, way: Arrangement, names: Names) {
         <Row caption="You want" grouping={[[0, 1]]} values={halves} names={names}/>
       </figure>
     }
-    <p>
-      <code class="adapter">{code}</code>
-      <button
-        class="ghost icon small"
-        aria-label="Copy the call of {function_name}"
-        on.click={copy_code(code)}
-      >
-        <Icon name={icons.clipboard}/>
-      </button>
-    </p>
+    <CodeLine code={code} called={function_name}/>
   </div>
+}
+
+pub view CodeLine(code: Str, called: Str) {
+  <p>
+    <code class="adapter">{code}</code>
+    <button class="ghost icon small" aria-label="Copy the call of {called}" on.click={copy_code(code)}>
+      <Icon name={icons.clipboard}/>
+    </button>
+  </p>
 }
 
 view Row(caption: Str, grouping: Grouping, values: [Type], names: Names, added: [Int] = []) {
