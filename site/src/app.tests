@@ -106,19 +106,29 @@ test "facets count and narrow the results" {
   expect tab.texts(css(single_names)) == [
     "List.take", "List.drop", "Stats.movingAverage", "Pair.second", "Function.always", "Pair.first",
   ]
-  expect tab.texts(css("#by-module label")) == ["List 2", "Pair 2", "Function 1", "Stats 1"]
-  expect tab.texts(css("#by-adjustment label"))
-    == ["Variables filled in 5", "Arguments reordered 3", "Tuple packed or opened 2"]
+  expect tab.texts(css("#by-module label"))
+    == ["List 17", "Pair 4", "Maybe 1", "Result 1", "Function 1", "Number 3", "Stats 5", "Random 1"]
+  expect tab.texts(css("#by-adjustment label")) == [
+    "Variables filled in 5",
+    "Arguments reordered 3",
+    "Tuple packed or opened 2",
+    "Two functions 17",
+  ]
 
   tab.click("Arguments reordered 3")
-  expect tab.texts(css("#by-module label")) == ["List 0", "Pair 1", "Function 1", "Stats 1"]
+  expect tab.texts(css("#by-module label"))
+    == ["List 0", "Pair 1", "Maybe 0", "Result 0", "Function 1", "Number 0", "Stats 1", "Random 0"]
   tab.click("Pair 1")
   tab.click("Stats 1")
   tab.reload()
   expect tab.texts(css(single_names)) == ["Stats.movingAverage", "Pair.first"]
-  expect tab.texts(css("hgroup h2")) == ["Rearranged 2", "Two functions 17"]
-  expect tab.texts(css("#by-adjustment label"))
-    == ["Variables filled in 2", "Arguments reordered 2", "Tuple packed or opened 2"]
+  expect tab.texts(css("hgroup h2")) == ["Rearranged 2"]
+  expect tab.texts(css("#by-adjustment label")) == [
+    "Variables filled in 2",
+    "Arguments reordered 2",
+    "Tuple packed or opened 2",
+    "Two functions 6",
+  ]
   expect tab.texts(css(".facets p")) == ["6 of 235 functions fit, and the filters hide 4"]
 
   tab.click("Pair 1")

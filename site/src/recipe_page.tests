@@ -80,3 +80,50 @@ test "a recipe's card fits a phone, however long her names are" {
   expect tab.count(css(".recipe")) > 0
   expect not tab.overflows_horizontally(css("html, .recipe, .recipe > *, .recipe p"))
 }
+
+test "a recipe counts once in each of its modules, and the address keeps the ticks" {
+  tab = open_tab("/?q=Text -> [(Text, Int)]")
+  expect tab.texts(css("#by-adjustment label")) == ["Two functions 4"]
+  expect tab.texts(css("#by-module label")) == ["List 1", "Map 1", "Text 3", "Stats 3"]
+  tab.click("Map 1")
+  tab.click("Two functions 1")
+  for each_tab in [tab, open_tab(tab.address())] {
+    expect each_tab.is_checked("Map 1") and each_tab.is_checked("Two functions 1")
+    expect each_tab.texts(css("hgroup h2")) == ["Two functions 1"]
+    expect each_tab.texts(css(".adapter")) == ["wanted text = Map.toList (Text.wordCounts text)"]
+    expect each_tab.texts(css(".passed code")) == ["Map Text Int"]
+  }
+}
+
+test "ticks choose among single functions and recipes alike" {
+  tab = open_tab("/?q=[[Float]] -> [Float]")
+  expect tab.texts(css(".facets p")) == ["1 of 235 functions fits"]
+  expect tab.texts(css("hgroup h2")) == ["More general 1", "Two functions 11"]
+  expect tab.texts(css(".facets label"))
+    == ["Variables filled in 1", "Two functions 11", "List 12", "Stats 6"]
+
+  tab.click("Stats 6")
+  expect tab.texts(css("hgroup h2")) == ["Two functions 6"] and tab.count(css("article")) == 6
+  expect tab.texts(css(".facets p")) == ["1 of 235 functions fits, and the filters hide 1"]
+  expect tab.count(css(".nothing, #recipes > button")) == 0
+
+  tab.click("Stats 6")
+  tab.click("Variables filled in 1")
+  expect tab.texts(css("article h3")) == ["List.flatten"] and tab.count(css("#recipes")) == 0
+}
+
+test "a function that fits by itself is in no recipe, even while a tick hides it" {
+  tab = open_tab("/?q=[[Float]] -> [Float]&only=combined")
+  expect tab.texts(css("hgroup h2")) == ["Two functions 11"]
+  expect not tab.screen().contains("List.flatten")
+}
+
+test "she's told when the filters hide every recipe" {
+  tab = open_tab("/?q=[Paper] -> [Text]&only=Graph")
+  expect tab.texts(css(".nothing"))
+    == ["No single function fits this type.", "The filters hide everything that fits."]
+  expect tab.count(css("#recipes")) == 0
+  tab.click("Clear the filters")
+  expect tab.texts(css(".nothing")) == ["No single function fits this type."]
+  expect tab.count(css(".recipe")) == 6
+}

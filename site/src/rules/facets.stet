@@ -1,6 +1,7 @@
 // Narrows the results by module and by the adjustments that they need.
 import ./fits { Adjustment, Fit }
 import ./library
+import ./recipes { Recipe }
 import ./search { has_exact_first }
 
 pub table Facet | title: Str {
@@ -27,11 +28,22 @@ fn Choice.word(self) -> Text {
   if self is :needs(adjustment) { adjustment.name } else { @label() }
 }
 
-fn Choice.admits(self, fit: Fit) -> Bool {
+// All that the facets know of a single function or a recipe.
+data Tags { adjustments: List<Adjustment>, modules: List<Text> }
+
+fn fit_tags(fit: Fit) -> Tags {
+  Tags { adjustments: fit.adjustments, modules: [fit.entry.module] }
+}
+
+fn recipe_tags(recipe: Recipe) -> Tags {
+  Tags { adjustments: [:combined], modules: [recipe.outer.module, recipe.inner.module] }
+}
+
+fn Choice.admits(self, tags: Tags) -> Bool {
   match self {
-    :unadjusted => fit.adjustments.is_empty()
-    :needs(adjustment) => fit.adjustments.has(adjustment)
-    :module(name) => fit.entry.module == name
+    :unadjusted => tags.adjustments.is_empty()
+    :needs(adjustment) => tags.adjustments.has(adjustment)
+    :module(name) => tags.modules.has(name)
   }
 }
 
@@ -54,9 +66,13 @@ pub fn Filters.words_after_toggling(self, toggled: Choice) -> Text {
 }
 
 // A facet with no ticks lets everything through, and otherwise any one of its ticks will do.
-fn Filters.passes(self, facet: Facet, fit: Fit) -> Bool {
+fn Filters.passes(self, facet: Facet, tags: Tags) -> Bool {
   @ticked.all(choice => choice.facet() != facet)
-    or @ticked.any(choice => choice.facet() == facet and choice.admits(fit))
+    or @ticked.any(choice => choice.facet() == facet and choice.admits(tags))
+}
+
+fn Filters.passes_both(self, tags: Tags) -> Bool {
+  @passes(:adjustment, tags) and @passes(:module, tags)
 }
 
 spec fn is_asked_for(fit: Fit, ticked: [Choice]) -> Bool {
@@ -73,7 +89,11 @@ pub fn Filters.keep(self, found: [Fit]) -> List<Fit> {
   claim if @ticked.is_empty() { result == found }
   claim result == found.filter(fit => is_asked_for(fit, @ticked))
 
-  found.filter(fit => @passes(:adjustment, fit) and @passes(:module, fit))
+  found.filter(fit => @passes_both(fit_tags(fit)))
+}
+
+pub fn Filters.keep_recipes(self, recipes: [Recipe]) -> List<Recipe> {
+  recipes.filter(recipe => @passes_both(recipe_tags(recipe)))
 }
 
 pub fn without_narrower(found: [Fit]) -> List<Fit> {
@@ -86,14 +106,15 @@ pub fn without_narrower(found: [Fit]) -> List<Fit> {
 pub data Option { choice: Choice, count: Int, is_ticked: Bool }
 
 // A count heeds the other facet's ticks. A ticked choice is always offered, so it can be unticked.
-pub fn Filters.options(self, facet: Facet, found: [Fit]) -> List<Option> {
+pub fn Filters.options(self, facet: Facet, found: [Fit], recipes: [Recipe]) -> List<Option> {
+  all = found.map(fit_tags) + recipes.map(recipe_tags)
   other: Facet = if facet == :module { :adjustment } else { :module }
   choices
     .filter(choice => choice.facet() == facet)
-    .filter(choice => @ticked.has(choice) or found.any(fit => choice.admits(fit)))
+    .filter(choice => @ticked.has(choice) or all.any(tags => choice.admits(tags)))
     .map(choice => Option {
       choice,
-      count: found.count(fit => choice.admits(fit) and @passes(other, fit)),
+      count: all.count(tags => choice.admits(tags) and @passes(other, tags)),
       is_ticked: @ticked.has(choice),
     })
 }

@@ -1,3 +1,4 @@
+import ./pairing
 import ./signature
 
 test "every choice can be ticked and unticked through the address, whatever else is" (
@@ -15,13 +16,15 @@ test "a count is what she'd see if that were its facet's only tick" (picks: List
   // This finds something for every choice.
   found = search.search(signature.parse("_ -> a -> _").type, library.entries)
     + search.search(signature.parse("_ -> ([Text], [Float])").type, library.entries)
+  recipes = pairing.find(signature.parse("[Paper] -> [Text]").type, library.entries, [])
   filters = Filters { ticked: picks.map(pick => choices[Int(pick) % choices.size]) }
   for facet in Facet.all {
-    options = filters.options(facet, found)
-    expect options.size == if facet == :module { 16 } else { 6 }
+    options = filters.options(facet, found, recipes)
+    expect options.size == if facet == :module { 16 } else { 7 }
     others = filters.ticked.filter(choice => choice.facet() != facet)
     for option in options {
-      expect option.count == Filters { ticked: others + [option.choice] }.keep(found).size
+      alone = Filters { ticked: others + [option.choice] }
+      expect option.count == alone.keep(found).size + alone.keep_recipes(recipes).size
       expect option.is_ticked == filters.ticked.has(option.choice)
     }
   }

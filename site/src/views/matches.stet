@@ -17,6 +17,7 @@ pub view Matches(query: Signature, cautions: [Text], edit ticks: Text, edit show
   live recipes = pairing.find(query.type, library.entries, @unified)
   live filters = facets.from_words(@ticks)
   live shown = @filters.keep(@found)
+  live shown_recipes = @filters.keep_recipes(@recipes)
   live narrower_count = @unified.count(fit => fit.group() == :narrower)
   live nearby = advice.suggestions(query, @found.map(fit => fit.entry.full_name()))
 
@@ -30,7 +31,7 @@ pub view Matches(query: Signature, cautions: [Text], edit ticks: Text, edit show
       for facet in Facet.all {
         <FacetList
           facet={facet}
-          options={@filters.options(facet, @found)}
+          options={@filters.options(facet, @found, @recipes)}
           on.toggle={@ticks = @filters.words_after_toggling(value)}
         />
       }
@@ -42,10 +43,11 @@ pub view Matches(query: Signature, cautions: [Text], edit ticks: Text, edit show
       <Cautions cautions={cautions}/>
       if @found.is_empty() and @recipes.is_empty() {
         <p class="nothing">"Nothing in the library fits this type."</p>
-      } else if @found.is_empty() {
-        <p class="nothing">"No single function fits this type."</p>
-      } else if @shown.is_empty() {
-        <p class="nothing">"The filters hide everything that fits."</p>
+      } else {
+        if @found.is_empty() { <p class="nothing">"No single function fits this type."</p> }
+        if @shown.is_empty() and @shown_recipes.is_empty() {
+          <p class="nothing">"The filters hide everything that fits."</p>
+        }
       }
       <Results query={query} shown={@shown} on.explain={@explained = value}/>
       if @narrower_count > 0 {
@@ -56,7 +58,7 @@ pub view Matches(query: Signature, cautions: [Text], edit ticks: Text, edit show
           </button>
         </p>
       }
-      <Recipes query={query} shown={@recipes}/>
+      <Recipes query={query} shown={@shown_recipes}/>
       <Nearby suggestions={@nearby}/>
       <WhyNot on.pick={@explained = value}/>
     </div>
