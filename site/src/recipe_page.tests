@@ -127,3 +127,35 @@ test "she's told when the filters hide every recipe" {
   expect tab.texts(css(".nothing")) == ["No single function fits this type."]
   expect tab.count(css(".recipe")) == 6
 }
+
+test "ten recipes show, and a button adds the rest and moves the focus to them" {
+  tab = open_tab("/?q=[[Float]] -> [Float]")
+  first_ten = tab.texts(css(".adapter"))
+  expect first_ten.size == 10
+  tab.click("Show 1 more recipe")
+  expect tab.texts(css(".adapter")) == first_ten + ["wanted xs = List.flatMap List.unique xs"]
+  expect tab.count(css("#recipes > button")) == 0 and tab.is_focused(css(".recipe:last-of-type"))
+}
+
+test "the rest stay until the signature changes, whatever is ticked" {
+  tab = open_tab("/?q=[[Float]] -> [Float]")
+  tab.click("Show 1 more recipe")
+  tab.click("Variables filled in 1")
+  tab.click("Clear the filters")
+  tab.paste("Type signature", " ")
+  tab.paste("Type signature", "->")
+  expect tab.count(css(".recipe")) == 11 and tab.is_visible(css("#still-showing"))
+
+  tab.type("Type signature", "Map k _ -> Map k _ -> Map k _")
+  expect tab.count(css(".recipe")) == 10 and tab.is_visible("Show 16 more recipes")
+  tab.type("Type signature", "[[Float]] -> [Float]")
+  expect tab.count(css(".recipe")) == 10
+}
+
+test "the ten are taken from what the ticks let through" {
+  // Of this search's 17 recipes, the last is the only one from Result.
+  tab = open_tab("/?q=Int -> [Float] -> [Float]&only=Result")
+  expect tab.texts(css("article h3")) == ["Result.withDefault with Result.fail"]
+  tab.click("List 17")
+  expect tab.count(css(".recipe")) == 10 and tab.is_visible("Show 6 more recipes")
+}

@@ -41,7 +41,7 @@ pub view Card(query: Signature, fit: Fit, on.explain) {
 pub view RecipeCard(query: Signature, recipe: Recipe) {
   names = spelling.names_for_recipe(query, recipe)
 
-  <article class="recipe">
+  <article class="recipe" tabindex="-1">
     <h3><Name entry={recipe.outer}/><span>" with "</span><Name entry={recipe.inner}/></h3>
     <div class="line">
       <CodeLine code={adapter.recipe_definition(recipe)} called={recipe.title()}/>

@@ -58,7 +58,7 @@ pub view Matches(query: Signature, cautions: [Text], edit ticks: Text, edit show
           </button>
         </p>
       }
-      <Recipes query={query} shown={@shown_recipes}/>
+      <Recipes key={query} query={query} shown={@shown_recipes}/>
       <Nearby suggestions={@nearby}/>
       <WhyNot on.pick={@explained = value}/>
     </div>

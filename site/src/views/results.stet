@@ -33,13 +33,30 @@ pub view Results(query: Signature, shown: [Fit], on.explain: Entry) {
   }
 }
 
+const first_count = 10
+
 pub view Recipes(query: Signature, shown: [Recipe]) {
+  var shows_all = false
+  live drawn_count = if @shows_all { shown.size } else { min(shown.size, first_count) }
+
   if shown.is_empty() { return }
   <section id="recipes" class="group-recipes" aria-label="Two functions">
     <hgroup>
       <h2>"Two functions " <span>"{shown.size}"</span></h2>
       <p>"One makes an argument for the other."</p>
     </hgroup>
-    for recipe in shown key recipe.title() { <RecipeCard query={query} recipe={recipe}/> }
+    for recipe in shown[..@drawn_count] key recipe.title() { <RecipeCard query={query} recipe={recipe}/> }
+    if @drawn_count < shown.size {
+      <button
+        on.click={
+          @shows_all = true
+
+          // The button goes, so she carries on from the first card that it added.
+          Window.focus_match("#recipes article", first_count)
+        }
+      >
+        "Show {(shown.size - @drawn_count).with_noun("more recipe", "more recipes")}"
+      </button>
+    }
   </section>
 }
