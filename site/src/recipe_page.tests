@@ -159,3 +159,9 @@ test "the ten are taken from what the ticks let through" {
   tab.click("List 17")
   expect tab.count(css(".recipe")) == 10 and tab.is_visible("Show 6 more recipes")
 }
+
+test "an example shows recipes" {
+  tab = open_tab("/")
+  tab.click("titles, by two functions")
+  expect tab.texts(css("article h3"))[0] == "List.map with Paper.title"
+}

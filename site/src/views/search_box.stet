@@ -10,6 +10,7 @@ const examples: List<(Text, Text)> = [
   ("a fold, in the wrong order", "[item] -> total -> (total -> item -> total) -> total"),
   ("one cell of a matrix", "Matrix a -> Int -> Int -> Maybe a"),
   ("anything from a graph", "Graph Paper -> _"),
+  ("titles, by two functions", "[Paper] -> [Text]"),
 ]
 
 pub view SearchBox(edit text: Text, reading: Reading) {
