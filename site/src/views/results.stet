@@ -45,7 +45,9 @@ pub view Recipes(query: Signature, shown: [Recipe]) {
       <h2>"Two functions " <span>"{shown.size}"</span></h2>
       <p>"One makes an argument for the other."</p>
     </hgroup>
-    for recipe in shown[..@drawn_count] key recipe.title() { <RecipeCard query={query} recipe={recipe}/> }
+    for recipe in shown[..@drawn_count] key recipe.title() {
+      <RecipeCard query={query} recipe={recipe}/>
+    }
     if @drawn_count < shown.size {
       <button
         on.click={

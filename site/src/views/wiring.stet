@@ -67,7 +67,11 @@ pub view Rearrangement(function_name: Str, way: Arrangement, names: Names) {
 pub view CodeLine(code: Str, called: Str) {
   <p>
     <code class="adapter">{code}</code>
-    <button class="ghost icon small" aria-label="Copy the call of {called}" on.click={copy_code(code)}>
+    <button
+      class="ghost icon small"
+      aria-label="Copy the call of {called}"
+      on.click={copy_code(code)}
+    >
       <Icon name={icons.clipboard}/>
     </button>
   </p>
