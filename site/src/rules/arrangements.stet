@@ -211,6 +211,10 @@ fn grouped(order: [Int], widths: [Int]) -> Grouping {
 
 // Every order, from the one that's given to its reverse, as a dictionary would list them.
 pub fn orders(positions: [Int]) -> List<List<Int>> {
+  claim if positions.all(each => positions.count(other => other == each) == 1) {
+    every order in result { is_permutation(order, positions) }
+  }
+
   if positions.is_empty() { return [[]] }
   positions.flat_map(
     first => orders(positions.filter(other => other != first)).map(rest => [first] + rest)

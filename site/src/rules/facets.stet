@@ -92,7 +92,17 @@ pub fn Filters.keep(self, found: [Fit]) -> List<Fit> {
   found.filter(fit => @passes_both(fit_tags(fit)))
 }
 
+spec fn is_recipe_asked_for(recipe: Recipe, ticked: [Choice]) -> Bool {
+  has_module = ticked.all(choice => choice is not :module(_))
+    or ticked.has(:module(recipe.outer.module))
+    or ticked.has(:module(recipe.inner.module))
+  has_module and (ticked.all(choice => choice is :module(_)) or ticked.has(:needs(:combined)))
+}
+
 pub fn Filters.keep_recipes(self, recipes: [Recipe]) -> List<Recipe> {
+  claim if @ticked.is_empty() { result == recipes }
+  claim result == recipes.filter(recipe => is_recipe_asked_for(recipe, @ticked))
+
   recipes.filter(recipe => @passes_both(recipe_tags(recipe)))
 }
 

@@ -11,6 +11,16 @@ pub spec fn weight(whole: Type) -> Int {
   }
 }
 
+// The type that takes these arguments, one after another, and then gives `returned`.
+pub spec fn curried(arguments: [Type], returned: Type) -> Type {
+  first = arguments.first() else return returned
+  :built(:function, [first, curried(arguments[1..], returned)])
+}
+
+pub spec fn final_result(whole: Type) -> Type {
+  if whole is :built(:function, [_, rest]) { final_result(rest) } else { whole }
+}
+
 pub spec fn solves(solution: [Replacement], left: Type, right: Type) -> Bool {
   applied(left, solution) == applied(right, solution)
 }
@@ -132,4 +142,11 @@ pub proof fn variables_decide_the_whole(whole: Type, shown: [Replacement], steps
 
     applies_to_parts(former, parts, steps)
   }
+}
+
+pub proof fn fills_each_argument(arguments: [Type], returned: Type, shown: [Replacement]) {
+  claim filled_in(curried(arguments, returned), shown)
+    == curried(arguments.map(argument => filled_in(argument, shown)), filled_in(returned, shown))
+
+  if arguments.size > 0 { fills_each_argument(arguments[1..], returned, shown) }
 }

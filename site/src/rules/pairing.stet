@@ -2,7 +2,7 @@
 import ./arrangements
 import ./fits { Fit }
 import ./library { Entry }
-import ./recipes { Call, Recipe }
+import ./recipes { Call, Recipe, uses_each_once }
 import ./replacing { apply }
 import ./types { Type }
 import ./unification { unify }
@@ -12,6 +12,16 @@ const max_arguments = 4
 // `singles` is all that the search for single functions found, before any filter. The sort is
 // stable, so ties stay in the library's order, of the outer function and then of the inner.
 pub fn find(query: Type, entries: [Entry], singles: [Fit]) -> List<Recipe> {
+  claim every recipe in result {
+    recipe.query == query
+      and is_allowed(recipe.outer, singles)
+      and is_allowed(recipe.inner, singles)
+  }
+
+  claim every later in 0..result.size {
+    every earlier in 0..later { result[earlier].rank() <= result[later].rank() }
+  }
+
   if not is_sought(query) { return [] }
   usable = entries.filter(entry => is_usable(entry, singles))
   inners = usable.map(entry => Inner {
@@ -20,7 +30,17 @@ pub fn find(query: Type, entries: [Entry], singles: [Fit]) -> List<Recipe> {
     argument_count: entry.type.arguments().size,
   })
 
-  usable.flat_map(outer => with_outer(query, outer, inners)).sorted_by(recipe => recipe.rank())
+  prove every inner in inners { is_allowed(inner.entry, singles) }
+  found = usable.flat_map(outer => with_outer(query, outer, inners))
+  prove every recipe in found { is_allowed(recipe.outer, singles) }
+  prove every recipe in found { is_allowed(recipe.inner, singles) }
+  found.sorted_by(recipe => recipe.rank())
+}
+
+spec fn is_allowed(entry: Entry, singles: [Fit]) -> Bool {
+  entry.module != "Function"
+    and entry.full_name() != "Map.empty"
+    and every fit in singles { fit.entry != entry or fit.adjustments.has(:narrowed) }
 }
 
 fn is_sought(query: Type) -> Bool {
@@ -33,6 +53,8 @@ fn is_sought(query: Type) -> Bool {
 fn is_blank(whole: Type) -> Bool { whole is :variable(variable) and variable.owner == :blank }
 
 fn is_usable(entry: Entry, singles: [Fit]) -> Bool {
+  claim result == is_allowed(entry, singles)
+
   entry.module != "Function"
     and entry.full_name() != "Map.empty"
     and not singles.any(fit => fit.entry == entry and fit.group() != :narrower)
@@ -48,19 +70,39 @@ fn Opening.suits(self, inner: Inner) -> Bool {
   inner.argument_count == @argument_count and unify(@type, inner.type).conflict is none
 }
 
-// Each inner function's best call. The first wins a tie.
 fn with_outer(query: Type, outer: Entry, inners: [Inner]) -> List<Recipe> {
+  claim every recipe in result {
+    recipe.query == query
+      and recipe.outer == outer
+      and any inner in inners { inner.entry == recipe.inner }
+  }
+
   openings = openings_of(query, outer.type)
-  inners.filter_map(inner => {
-    openings
-      .filter(opening => opening.suits(inner))
-      .filter_map(opening => recipes.attempt(query, outer, inner.entry, opening.call))
-      .min_by(recipe => recipe.rank())
-  })
+  inners.filter_map(inner => best(query, outer, inner, openings))
+}
+
+// Two functions are listed once, by their best call. The first wins a tie.
+fn best(query: Type, outer: Entry, inner: Inner, openings: [Opening]) -> Recipe? {
+  proved require every opening in openings { uses_each_once(opening.call, query.arguments().size) }
+  claim if result is some(recipe) {
+    recipe.query == query and recipe.outer == outer and recipe.inner == inner.entry
+  }
+
+  var closest: Recipe? = none
+  for opening in openings {
+    if not opening.suits(inner) { continue }
+    recipe = recipes.attempt(query, outer, inner.entry, opening.call) else continue
+    if closest is some(known) and known.rank() <= recipe.rank() { continue }
+    closest = recipe
+  }
+
+  closest
 }
 
 // Most outer functions have none, which rules out all of their pairs at once.
 fn openings_of(query: Type, outer: Type) -> List<Opening> {
+  claim every opening in result { uses_each_once(opening.call, query.arguments().size) }
+
   fixed = with_hers_fixed(query)
   calls(query.arguments().size, outer.arguments().size).filter_map(call => {
     (for_outer, for_inner) = call.wanted(fixed, outer)
@@ -86,13 +128,20 @@ fn with_hers_fixed(whole: Type) -> Type {
 
 // Every way to share her arguments between the two functions, with the earlier places first.
 fn calls(her_count: Int, outer_count: Int) -> List<Call> {
+  claim every call in result { uses_each_once(call, her_count) }
+
   inside_count = her_count - (outer_count - 1)
   if inside_count < 0 { return [] }
-  orders = arrangements.orders(List.filled_by(her_count, at => at))
+  positions = List.filled_by(her_count, at => at)
+  prove positions == range_list(0, her_count)
+  prove positions.all(each => positions.count(other => other == each) == 1)
+  orders = arrangements.orders(positions)
+  prove every order in orders { is_permutation(order, positions) }
   var found = List<Call>()
   for place in 0..outer_count {
     end = place + inside_count
     for order in orders {
+      prove order[..place] + order[place..end] + order[end..] == order
       found.push(Call { before: order[..place], inside: order[place..end], after: order[end..] })
     }
   }

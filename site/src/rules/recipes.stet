@@ -1,14 +1,19 @@
 // Whether two functions do the job together, when they're called in one particular way.
 import ./arrangements
 import ./fits
+import ./lemmas { curried, weight }
 import ./library { Entry }
-import ./replacing { Replacement, apply }
+import ./replacing { Replacement, applied, apply, filled_in, occurs }
 import ./tokens
 import ./types { Type, Variable }
 import ./unification { unify }
 
 // Where her arguments go, by their positions, in `outer before (inner inside) after`.
 pub data Call { before: List<Int>, inside: List<Int>, after: List<Int> }
+
+pub spec fn uses_each_once(call: Call, her_count: Int) -> Bool {
+  is_permutation(call.before + call.inside + call.after, range_list(0, her_count))
+}
 
 // The type of the argument that the inner function makes, as the library writes it.
 pub fn Call.place(self, outer: Type) -> Type { outer.arguments()[@before.size] }
@@ -29,6 +34,27 @@ pub type Recipe {
   pub readonly replacements: List<Replacement>,
   pub readonly passed: Type,
 }
+  claim uses_each_once(@call, @query.arguments().size)
+  // With the replacements that she's shown, the inner function takes what it's given, and makes
+  // what's passed. The outer takes that among her other arguments, and returns her result.
+  claim filled_in(set_apart(@inner.type), @replacements)
+    == curried(types_at(@call.inside, @query, @replacements), @passed)
+  claim filled_in(@outer.type, @replacements) == curried(
+    types_at(@call.before, @query, @replacements)
+      + [@passed]
+      + types_at(@call.after, @query, @replacements),
+    filled_in(@query.returned(), @replacements),
+  )
+  // Her variables are never replaced. Any other stands for one type, which doesn't contain it.
+  claim every shown in @replacements {
+    shown.variable.owner != :person
+      and filled_in(:variable(shown.variable), @replacements) == shown.value
+      and not occurs(shown.variable, shown.value)
+  }
+
+spec fn types_at(positions: [Int], query: Type, shown: [Replacement]) -> [Type] {
+  positions.map(at => filled_in(query.arguments()[at], shown))
+}
 
 // No two recipes for one type have the same title.
 pub fn Recipe.title(self) -> Text { "{@outer.full_name()} with {@inner.full_name()}" }
@@ -46,7 +72,16 @@ pub fn set_apart(whole: Type) -> Type {
 }
 
 pub fn attempt(query: Type, outer: Entry, inner: Entry, call: Call) -> Recipe? {
+  proved require uses_each_once(call, query.arguments().size)
+  claim if result is some(recipe) {
+    recipe.query == query
+      and recipe.outer == outer
+      and recipe.inner == inner
+      and recipe.call == call
+  }
+
   (for_outer, for_inner) = call.wanted(query, outer.type)
+  spec needed = (for_outer, for_inner)
   wanted: Type = :built(:tuple, [for_outer, for_inner])
   offered: Type = :built(:tuple, [outer.type, set_apart(inner.type)])
   found = unify(wanted, offered)
@@ -54,22 +89,61 @@ pub fn attempt(query: Type, outer: Entry, inner: Entry, call: Call) -> Recipe? {
     return none
   }
 
-  replacements = replacements_in(:built(:tuple, [wanted, offered]), found.steps)
-  passed = apply(call.place(outer.type), found.steps)
+  place = call.place(outer.type)
+  replacements = replacements_in([offered, wanted, place], found.steps)
+  passed = apply(place, found.steps)
+  prove filled_in(needed.0, replacements) == filled_in(outer.type, replacements)
+  prove filled_in(needed.1, replacements) == filled_in(set_apart(inner.type), replacements)
+  prove every shown in replacements { shown.variable.owner != :person } by {
+    if shown.variable.owner == :person { lemmas.unnamed_is_kept(shown.variable, found.steps) }
+  }
+
+  spec hers = query.arguments()
+  proof lemmas.fills_each_argument(call.inside.map(at => hers[at]), place, replacements)
+  proof lemmas.fills_each_argument(
+    call.before.map(at => hers[at]) + [place] + call.after.map(at => hers[at]),
+    query.returned(),
+    replacements,
+  )
   Recipe { query, outer, inner, call, replacements, passed }
 }
 
 // What each variable stands for in the end: the outer function's, the inner's and then her blanks.
-fn replacements_in(whole: Type, steps: [Replacement]) -> List<Replacement> {
-  whole.variables()
+fn replacements_in(wholes: [Type], steps: [Replacement]) -> List<Replacement> {
+  claim every shown in result {
+    shown.value == applied(:variable(shown.variable), steps)
+      and shown.value != :variable(shown.variable)
+  }
+
+  claim every whole in wholes { filled_in(whole, result) == applied(whole, steps) }
+
+  found = Type.built(:tuple, wholes)
+    .variables()
     .sorted_by(variable => (variable.owner != :library, variable.number))
     .map(variable => Replacement { variable, value: apply(:variable(variable), steps) })
     .filter(replacement => replacement.value != :variable(replacement.variable))
+  prove every whole in wholes { filled_in(whole, found) == applied(whole, steps) } by {
+    lemmas.variables_decide_the_whole(whole, found, steps)
+  }
+
+  found
 }
 
 // Lower is better. A function that takes anything fits almost anywhere, and is seldom what she
 // means, so its recipes come last. Then smaller replacements win, and then less movement.
 pub fn Recipe.rank(self) -> (Bool, Int, Int) {
+  claim result.0 == any entry in [@outer, @inner] {
+    every argument in entry.type.arguments() { argument is :variable(_) }
+  }
+
+  claim result.1 == @replacements.sum(shown => if shown.variable.owner == :blank {
+    0
+  } else {
+    weight(shown.value)
+  })
+
+  claim result.2 == arrangements.crossed_pairs([@call.before, @call.inside, @call.after])
+
   movement = arrangements.crossings_in([@call.before, @call.inside, @call.after])
   (takes_anything(@outer) or takes_anything(@inner), fits.replaced_size(@replacements), movement)
 }

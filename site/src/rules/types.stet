@@ -1,5 +1,5 @@
 // The types that people search by, and that the library's functions have.
-import ./lemmas { weight }
+import ./lemmas { curried, final_result, weight }
 import ./replacing { occurs }
 
 // A variable is one that the person named, a blank that she left, or one of a library function's.
@@ -23,18 +23,29 @@ pub fn tuple(parts: [Type]) -> Type {
 
 // A function of several arguments takes the first, and returns a function of the rest.
 pub fn function(arguments: [Type], returned: Type) -> Type {
+  claim result == curried(arguments, returned)
+
   var whole = copy returned
-  for argument in reverse arguments { whole = :built(:function, [argument, whole]) }
+  for at, argument in reverse arguments {
+    invariant whole == curried(arguments[at..], returned)
+
+    whole = :built(:function, [argument, whole])
+  }
+
   whole
 }
 
 pub fn Type.arguments(self) -> List<Type> {
+  claim curried(result, final_result(self)) == self
+
   :built(:function, [first, rest]) = self else return []
   [first] + rest.arguments()
 }
 
 // What's left once every argument has been given.
 pub fn Type.returned(self) -> Type {
+  claim result == final_result(self)
+
   if self is :built(:function, [_, rest]) { rest.returned() } else { self }
 }
 
