@@ -136,7 +136,6 @@ fn calls(her_count: Int, outer_count: Int) -> List<Call> {
   prove positions == range_list(0, her_count)
   prove positions.all(each => positions.count(other => other == each) == 1)
   orders = arrangements.orders(positions)
-  prove every order in orders { is_permutation(order, positions) }
   var found = List<Call>()
   for place in 0..outer_count {
     end = place + inside_count

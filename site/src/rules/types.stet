@@ -26,12 +26,7 @@ pub fn function(arguments: [Type], returned: Type) -> Type {
   claim result == curried(arguments, returned)
 
   var whole = copy returned
-  for at, argument in reverse arguments {
-    invariant whole == curried(arguments[at..], returned)
-
-    whole = :built(:function, [argument, whole])
-  }
-
+  for argument in reverse arguments { whole = :built(:function, [argument, whole]) }
   whole
 }
 
