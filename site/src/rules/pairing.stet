@@ -60,7 +60,7 @@ fn is_usable(entry: Entry, singles: [Fit]) -> Bool {
     and not singles.any(fit => fit.entry == entry and fit.group() != :narrower)
 }
 
-// What's asked of a function for each opening, worked out just once.
+// A function's own type and number of arguments, worked out once for all the openings.
 data Inner { entry: Entry, type: Type, argument_count: Int }
 
 // A call that suits the outer function, and what it leaves for the inner one to be.

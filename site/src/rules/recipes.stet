@@ -64,10 +64,24 @@ pub fn Recipe.inner_type(self) -> Type { set_apart(@inner.type) }
 // Gives the inner function variables of its own, even if it's the outer one too. No variable that's
 // read from a signature has so high a number.
 pub fn set_apart(whole: Type) -> Type {
+  claim is_renumbered(whole, result)
+
   match whole {
     :variable(variable) =>
       :variable(Variable { ..variable, number: variable.number + tokens.max_tokens })
     :built(former, parts) => :built(former, parts.map(part => set_apart(part)))
+  }
+}
+
+// The same type, but for every variable's number going up by one fixed amount.
+spec fn is_renumbered(before: Type, after: Type) -> Bool {
+  match (before, after) {
+    (:variable(first), :variable(second)) =>
+      second.owner == first.owner and second.number == first.number + tokens.max_tokens
+    (:built(former, parts), :built(other_former, others)) => former == other_former
+      and parts.size == others.size
+      and every at in 0..parts.size { is_renumbered(parts[at], others[at]) }
+    else => false
   }
 }
 
@@ -92,12 +106,15 @@ pub fn attempt(query: Type, outer: Entry, inner: Entry, call: Call) -> Recipe? {
   place = call.place(outer.type)
   replacements = replacements_in([offered, wanted, place], found.steps)
   passed = apply(place, found.steps)
+
+  // The replacements that are shown make each function's type the one that the call needs.
   prove filled_in(needed.0, replacements) == filled_in(outer.type, replacements)
   prove filled_in(needed.1, replacements) == filled_in(set_apart(inner.type), replacements)
   prove every shown in replacements { shown.variable.owner != :person } by {
     if shown.variable.owner == :person { lemmas.unnamed_is_kept(shown.variable, found.steps) }
   }
 
+  // Filling in a whole type is filling in each argument, which is how a Recipe's claims put it.
   spec hers = query.arguments()
   proof lemmas.fills_each_argument(call.inside.map(at => hers[at]), place, replacements)
   proof lemmas.fills_each_argument(
