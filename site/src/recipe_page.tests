@@ -1,5 +1,8 @@
 // What the page shows of recipes. The rest of it is tested in app.tests.
 import test_tabs { css, open_tab }
+import ./rules/library
+import ./rules/plain
+import ./rules/signature
 
 with test_tabs
 
@@ -164,4 +167,17 @@ test "an example shows recipes" {
   tab = open_tab("/")
   tab.click("titles, by two functions")
   expect tab.texts(css("article h3"))[0] == "List.map with Paper.title"
+}
+
+test "a long list is drawn whole, in the plain version's order, after the exact matches" {
+  set_time_limit(120s)
+  typed = "[_] -> [_]"
+  expected = plain.recipes(signature.parse(typed).type, library.entries)
+  tab = open_tab("/?q={typed}")
+  tab.click("Show {expected.size - 10} more recipes")
+  headings = tab.texts(css("hgroup h2"))
+  expect headings[0].starts_with("Exact") and headings.last() == "Two functions {expected.size}"
+  titles = tab.texts(css("article h3"))
+  expect titles[titles.size - expected.size..]
+    == expected.map(each => "{each.outer} with {each.inner}")
 }
