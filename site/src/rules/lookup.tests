@@ -1,0 +1,62 @@
+import ./library
+import ./vocabulary { Known }
+
+fn names_for(typed: Str) -> List<Text> {
+  named_by(typed, library.entries).map(entry => entry.full_name())
+}
+
+test "every function is found with its module and without, whatever the capitals and spaces" {
+  for entry in library.entries {
+    namesakes =
+      library.entries.filter(other => other.name == entry.name).map(other => other.full_name())
+    for (name, expected) in [
+      (entry.full_name(), [entry.full_name()][..]),
+      (entry.name, namesakes),
+    ] {
+      for typed in [
+        name,
+        name.upper_ascii(),
+        name.lower_ascii(),
+        " {name}\t",
+        "\u{a0}{name}\u{a0}",
+      ] {
+        expect names_for(typed) == expected
+      }
+    }
+  }
+}
+
+test "a type's name stays a type, but only as it's spelled" {
+  for known in Known.all {
+    for name in [known.title] + known.also.words().list() {
+      expect names_for(name).is_empty() and names_for(" {name} ").is_empty()
+    }
+  }
+
+  expect names_for(each("map", "MAP"))
+    == ["List.map", "Maybe.map", "Result.map", "Set.map", "Random.map", "Matrix.map", "Tree.map"]
+  expect names_for("List.Map") == ["List.map"]
+}
+
+test "all of the field has to be all of a name" {
+  typed = each(
+    "",
+    " ",
+    "unzi",
+    "nzip",
+    "Stats",
+    "Stats.",
+    ".mean",
+    "ats.mean",
+    "Stats.mea",
+    "Stats.unzip",
+    "Stats mean",
+    "Stats. mean",
+    "Data.List.unzip",
+    "(mean)",
+    "mean a",
+    "mean ::",
+    "f :: mean",
+  )
+  expect names_for(typed).is_empty()
+}
