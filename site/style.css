@@ -14,6 +14,7 @@
   --person: light-dark(#0b62c4, #7db9ff);
   --library: light-dark(#b81f68, #ff8fc2);
 
+  --named: light-dark(#27509b, #9dbcf5);
   --exact: light-dark(#18733f, #62d294);
   --general: light-dark(#5b46c2, #b3a5ff);
   --rearranged: light-dark(#a35400, #f5b355);
@@ -24,6 +25,7 @@
 body { background: var(--paper) }
 code { font-family: var(--font-code); font-variant-ligatures: none }
 
+.group-named { --tone: var(--named) }
 .group-exact { --tone: var(--exact) }
 .group-general { --tone: var(--general) }
 .group-rearranged { --tone: var(--rearranged) }

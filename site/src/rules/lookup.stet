@@ -1,9 +1,27 @@
 // Finds functions by their names, for when the field holds one.
 import unicode
 import ./library { Entry }
+import ./signature { Reading }
 import ./vocabulary
 
-pub fn named_by(typed: Str, entries: [Entry]) -> List<Entry> {
+// What the field holds: the functions that it names, if any, and how it reads as a signature.
+pub data Request { named: List<Entry>, reading: Reading }
+
+pub fn request_of(typed: Str, entries: [Entry]) -> Request {
+  Request { named: named_by(typed, entries), reading: signature.reading_of(typed) }
+}
+
+pub fn Request.is_name(self) -> Bool { not @named.is_empty() }
+
+pub fn Request.is_mistaken(self) -> Bool { not @is_name() and @reading is :mistaken(_) }
+
+// A name such as `length` is a variable too, and renaming `a` to that mustn't change the results.
+pub fn Request.is_only_name(self) -> Bool {
+  :understood(query) = @reading else return @is_name()
+  @is_name() and query.type.variables().is_empty()
+}
+
+fn named_by(typed: Str, entries: [Entry]) -> List<Entry> {
   name = unicode.trim(typed)
   if vocabulary.find(name) is not none { return [] }
 

@@ -1,4 +1,6 @@
 import ./library
+import ./search { search }
+import ./spelling
 import ./vocabulary { Known }
 
 fn names_for(typed: Str) -> List<Text> {
@@ -59,4 +61,15 @@ test "all of the field has to be all of a name" {
     "f :: mean",
   )
   expect names_for(typed).is_empty()
+}
+
+test "every function's link is a search that lists it as exact" {
+  set_time_limit(120s)
+  for entry in library.entries {
+    request = request_of(spelling.search_for(entry.type), library.entries)
+    :understood(query) = request.reading else panic("{entry.full_name()}'s link can't be read")
+    expect not request.is_name()
+    expect search(query.type, library.entries)
+      .any(fit => fit.entry == entry and fit.group() == :exact)
+  }
 }

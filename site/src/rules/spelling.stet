@@ -129,3 +129,8 @@ pub fn text(whole: Type, names: Names) -> Text {
 
 // The same with arrows that a keyboard has, for putting in the search field.
 pub fn for_typing(whole: Type, names: Names) -> Text { text(whole, names).replace("→", "->") }
+
+// What she'd type to search for a library function's own type.
+pub fn search_for(offered: Type) -> Text {
+  for_typing(offered, library_names(offered, letters: latin))
+}

@@ -14,6 +14,7 @@ h3 { margin: 0 auto 0 0; padding-inline-end: 0.5rem; font: 700 1.05rem var(--fon
 :is(h3, h4) span { color: var(--muted-foreground); font-weight: 400 }
 p { margin: 0 }
 .offered { font-size: 1.05rem }
+.offered a { color: inherit; text-decoration: underline var(--tone); text-underline-offset: 0.3em }
 .summary { color: var(--muted-foreground) }
 
 .adjustment {

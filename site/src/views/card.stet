@@ -1,4 +1,5 @@
-// One function that fits, or one recipe, with the replacements that make it so.
+// One function that fits or one recipe, with the replacements that make it so, or one that she
+// named.
 import icons { Icon }
 import ../rules/adapter
 import ../rules/fits { Fit }
@@ -53,6 +54,18 @@ pub view RecipeCard(query: Signature, recipe: Recipe) {
     </p>
     <Ingredient entry={recipe.inner} offered={recipe.inner_type()} names={names}/>
     <Replacements replacements={recipe.replacements} names={names}/>
+  </article>
+}
+
+pub view NamedCard(entry: Entry) {
+  <article>
+    <h3><Name entry={entry}/></h3>
+    <p class="offered">
+      <a href="/?q={spelling.search_for(entry.type)}">
+        <TypeText whole={entry.type} names={spelling.library_names(entry.type)}/>
+      </a>
+    </p>
+    <p class="summary">{entry.summary}</p>
   </article>
 }
 

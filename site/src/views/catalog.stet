@@ -19,12 +19,10 @@ Listing is fields.Fields
 
 fn listing(position: Int) -> Listing {
   entry = library.entries[position]
-  signature =
-    spelling.for_typing(entry.type, spelling.library_names(entry.type, letters: spelling.latin))
   Listing {
     module: entry.module,
     name: entry.full_name(),
-    signature,
+    signature: spelling.search_for(entry.type),
     drawn: spelling.text(entry.type, spelling.library_names(entry.type)),
     summary: entry.summary,
     position,

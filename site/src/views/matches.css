@@ -1,6 +1,9 @@
 .matches { display: grid; grid-template-columns: 13rem minmax(0, 1fr); align-items: start; gap: 1rem 2rem }
 .facets, .results { display: grid; grid-template-columns: minmax(0, 1fr); gap: 0.6rem }
 .facets { gap: 1rem; outline: 0 }
+/* Under a name there may be nothing to count or to tick. */
+.facets:empty { display: none }
+.facets:empty + .results { grid-column: 1 / -1 }
 p { margin: 0; color: var(--muted-foreground) }
 b { color: var(--foreground); font: 700 1.35rem var(--font-heading) }
 

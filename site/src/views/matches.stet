@@ -10,7 +10,14 @@ import ./results { Recipes, Results }
 import ./why_not { WhyNot }
 import ./working { Working }
 
-pub view Matches(query: Signature, cautions: [Text], edit ticks: Text, edit shows_narrower: Bool) {
+// If her signature is also a function's name, she has found something, even if nothing fits it.
+pub view Matches(
+  query: Signature,
+  is_name: Bool,
+  cautions: [Text],
+  edit ticks: Text,
+  edit shows_narrower: Bool,
+) {
   var explained: Entry? = none
   live unified = search(query.type, library.entries)
   live found = if @shows_narrower { @unified } else { facets.without_narrower(@unified) }
@@ -23,11 +30,13 @@ pub view Matches(query: Signature, cautions: [Text], edit ticks: Text, edit show
 
   <div class="matches">
     <div class="facets" tabindex="-1">
-      <p role="status">
-        <b>"{@found.size}"</b>" of {library.entries.size} functions "
-        if @found.size == 1 { "fits" } else { "fit" }
-        if @shown.size < @found.size { ", and the filters hide {@found.size - @shown.size}" }
-      </p>
+      if not (is_name and @found.is_empty()) {
+        <p role="status">
+          <b>"{@found.size}"</b>" of {library.entries.size} functions "
+          if @found.size == 1 { "fits" } else { "fit" }
+          if @shown.size < @found.size { ", and the filters hide {@found.size - @shown.size}" }
+        </p>
+      }
       for facet in Facet.all {
         <FacetList
           facet={facet}
@@ -42,7 +51,9 @@ pub view Matches(query: Signature, cautions: [Text], edit ticks: Text, edit show
     <div class="results">
       <Cautions cautions={cautions}/>
       if @found.is_empty() and @recipes.is_empty() {
-        <p class="nothing">"Nothing in the library fits this type."</p>
+        if not is_name {
+          <p class="nothing">"Nothing in the library fits this type."</p>
+        }
       } else {
         if @found.is_empty() { <p class="nothing">"No single function fits this type."</p> }
         if @shown.is_empty() and @shown_recipes.is_empty() {

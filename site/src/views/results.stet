@@ -1,9 +1,21 @@
-// The functions that fit, under a heading for each group, and the recipes under theirs.
+// The functions that she named, each group of those that fit, and the recipes, under their
+// headings.
 import ../rules/fits { Fit, Group }
 import ../rules/library { Entry }
 import ../rules/recipes { Recipe }
 import ../rules/signature { Signature }
-import ./card { Card, RecipeCard }
+import ./card { Card, NamedCard, RecipeCard }
+
+pub view ByName(entries: [Entry]) {
+  if entries.is_empty() { return }
+  <section id="by-name" class="group-named" aria-label="By name">
+    <hgroup>
+      <h2>"By name " <span>"{entries.size}"</span></h2>
+      <p>"Choose a type to see what else does the same job."</p>
+    </hgroup>
+    for entry in entries key entry.full_name() { <NamedCard entry={entry}/> }
+  </section>
+}
 
 table title(group: Group) -> Str {
   :exact      => "Exact"

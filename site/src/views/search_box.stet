@@ -2,7 +2,8 @@
 import icons { Icon }
 import widgets/shortcuts
 import ../rules/english
-import ../rules/signature { Mistake, Reading }
+import ../rules/lookup { Request }
+import ../rules/signature { Mistake }
 
 const examples: List<(Text, Text)> = [
   ("a list of pairs to a pair of lists", "[(a, b)] -> ([a], [b])"),
@@ -13,7 +14,7 @@ const examples: List<(Text, Text)> = [
   ("titles, by two functions", "[Paper] -> [Text]"),
 ]
 
-pub view SearchBox(edit text: Text, reading: Reading) {
+pub view SearchBox(edit text: Text, request: Request) {
   <search>
     <div class="field">
       <Icon name={icons.search}/>
@@ -22,7 +23,7 @@ pub view SearchBox(edit text: Text, reading: Reading) {
         aria-label="Type signature"
         aria-keyshortcuts="/"
         aria-describedby="reading"
-        aria-invalid={reading is :mistaken(_)}
+        aria-invalid={request.is_mistaken()}
         placeholder="what it takes -> what it returns"
         autocomplete="off"
         autocapitalize="none"
@@ -44,7 +45,9 @@ pub view SearchBox(edit text: Text, reading: Reading) {
       }
     </div>
     <p id="reading">
-      match reading {
+      match request.reading {
+        _
+          if request.is_name() => "The name of {request.named.size.with_noun("function", "functions")}."
         :blank => "Type what the function takes, an arrow, and what it returns."
         :mistaken(mistake) => <Complaint mistake={mistake}/>
         :understood(query) => "{english.reading(query)}"
