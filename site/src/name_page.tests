@@ -129,3 +129,11 @@ test "a mistake after a name shows the results for the last whole signature" {
   expect tab.texts(css("#still-showing")) == ["Still showing the results for Sample"]
   expect tab.count(css("#by-name")) == 0
 }
+
+test "a dotted name that no function has is refused" {
+  typed = each("List.head", "Stats.mea", "Data.List.unzip")
+  tab = open_tab("/")
+  tab.type(field, typed)
+  expect tab.texts(css("#reading mark, #reading strong")) == [typed, "No function has that name."]
+  expect tab.attribute(field, "aria-invalid") == "true" and tab.count(css("#by-name")) == 0
+}

@@ -1,14 +1,28 @@
 // Finds functions by their names, for when the field holds one.
 import unicode
 import ./library { Entry }
-import ./signature { Reading }
+import ./signature { Mistake, Reading }
+import ./tokens
 import ./vocabulary
 
 // What the field holds: the functions that it names, if any, and how it reads as a signature.
 pub data Request { named: List<Entry>, reading: Reading }
 
 pub fn request_of(typed: Str, entries: [Entry]) -> Request {
-  Request { named: named_by(typed, entries), reading: signature.reading_of(typed) }
+  named = named_by(typed, entries)
+  reading = signature.reading_of(typed)
+  if named.is_empty() and reading is :mistaken(_) and tokens.is_dotted_name(unicode.trim(typed)) {
+    mistake = Mistake {
+      message: "No function has that name.",
+      before: "",
+      blamed: unicode.trim(typed),
+      after: "",
+    }
+
+    return Request { named, reading: :mistaken(mistake) }
+  }
+
+  Request { named, reading }
 }
 
 pub fn Request.is_name(self) -> Bool { not @named.is_empty() }

@@ -73,3 +73,33 @@ test "every function's link is a search that lists it as exact" {
       .any(fit => fit.entry == entry and fit.group() == :exact)
   }
 }
+
+const no_such_name = "No function has that name."
+
+test "a dotted name that no function has is blamed whole, however long it is" {
+  name = each("List.head", "Map.foo", "a.b", "Ünï.x_1'", "List.unzip.unzip", "{"A.".repeat(5000)}b")
+  expect request_of(" {name}\u{a0}", library.entries).reading
+    == :mistaken(Mistake { message: no_such_name, before: "", blamed: name, after: "" })
+}
+
+test "other text with a dot in it is read as a signature is" {
+  typed = each(
+    ".",
+    "Stats.",
+    ".mean",
+    "Stats..mean",
+    "Stats. mean",
+    "3.14",
+    "List.3",
+    "_._",
+    "a.b c",
+    "a.b->c",
+    "a.[b]",
+    "List.head ::",
+    "List.head :: a",
+    "f :: List.head",
+    "Map",
+  )
+  expect request_of(typed, library.entries)
+    == Request { named: [], reading: signature.reading_of(typed) }
+}

@@ -75,6 +75,16 @@ pub fn is_variable_name(word: Str) -> Bool {
   false
 }
 
+// As in `Data.List.unzip`, with a whole name on each side of every dot.
+pub fn is_dotted_name(text: Str) -> Bool {
+  for part in text.split('.') {
+    is_name = is_type_name(part) or is_variable_name(part)
+    if not is_name or first_word_size(part) != part.size { return false }
+  }
+
+  text.has('.')
+}
+
 fn token(word: Str, words: [Text]) -> Token {
   if is_variable_name(word) and words.find(word) is some(first) { return :variable(first) }
   if is_type_name(word) { return :type_name(word) }
