@@ -22,6 +22,11 @@ pub view Notation() {
         <dd>{meaning}</dd>
       }
     </dl>
+    <h2 class="eyebrow">"Names"</h2>
+    <p>
+      "You can type a function's name instead, such as "<code>"Stats.mean"</code>" or just "
+      <code>"mean"</code>", to look it up."
+    </p>
     <h2 class="eyebrow">"Variables"</h2>
     <p>
       "A name that begins with a small letter is a variable. It stands for any type, but the same "
