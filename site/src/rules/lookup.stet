@@ -8,7 +8,26 @@ import ./vocabulary
 // What the field holds: the functions that it names, if any, and how it reads as a signature.
 pub data Request { named: List<Entry>, reading: Reading }
 
+spec fn is_called(entry: Entry, name: Str) -> Bool {
+  vocabulary.find(name) is none
+    and (name.lower_ascii() == "{entry.module}.{entry.name}".lower_ascii()
+      or name.lower_ascii() == entry.name.lower_ascii())
+}
+
 pub fn request_of(typed: Str, entries: [Entry]) -> Request {
+  spec name = unicode.trim(typed)
+  claim result.named == entries.filter(entry => is_called(entry, name))
+  claim if not tokens.is_dotted_name(name) { result.reading == signature.reading_of(typed) }
+
+  // She's never told that a name she got right is a mistake.
+  claim if entries.any(entry => is_called(entry, name)) { not result.is_mistaken() }
+
+  // No function's name takes a search away from her, whatever she calls her variables.
+  claim if signature.reading_of(typed) is :understood(query) {
+    result.reading == :understood(query)
+      and (query.type.variables().is_empty() or not result.is_only_name())
+  }
+
   named = named_by(typed, entries)
   reading = signature.reading_of(typed)
   if named.is_empty() and reading is :mistaken(_) and tokens.is_dotted_name(unicode.trim(typed)) {
