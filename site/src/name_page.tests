@@ -132,6 +132,15 @@ test "a mistake after a name shows the results for the last whole signature" {
   expect tab.count(css("#by-name")) == 0
 }
 
+test "a name is another search, so the recipes go back to the first ten" {
+  tab = open_tab("/?q=[[Float]] -> [Float]")
+  tab.click("Show 1 more recipe")
+  tab.press_in(field, "ctrl+a")
+  tab.paste(field, "List.unzip")
+  tab.paste(field, " ::")
+  expect tab.count(css(".recipe")) == 10 and tab.is_visible(css("#still-showing"))
+}
+
 test "a dotted name that no function has is refused" {
   typed = each("List.head", "Stats.mea", "Data.List.unzip")
   tab = open_tab("/")
