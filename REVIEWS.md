@@ -47,3 +47,45 @@ These follow README.md, but could make her think that the library lacks a functi
    function has that name.", she reads "Still showing the results for Stats", "The library has no type
    called Stats" and "Nothing in the library fits this type." Those go only with the last letter of a
    right name. Should a dotted name that's refused show earlier results at all?
+
+## 2027-01-08, of ccd9f0f
+
+I found no new bug. The code is as the review above saw it, and its bug is still there.
+
+### What I tried
+
+All of it was on the built page, in Chromium, and mostly where the review above didn't look.
+
+- 600 signatures made from the library's types, at widths of 320, 760 and 1,280 pixels, with narrower
+  functions showing. A separate search agreed on the group, labels and place of all 13,303 results,
+  on the order and the calls of 1,284 recipes, and on 196 nearby searches.
+- For those signatures, both facets' counts after each of 1,707 ticks, and where 4,493 wires begin
+  and end. I replayed 1,314 "Show the steps" row by row, against the replacements on their cards.
+- "Why not" for each of the 235, against one signature that gives both clashes and cycles. Each opened
+  the right function, and marked the parts that its sentence names.
+- The library's table: its pages, sorting, search, module filter and columns.
+- Copying a line of code twice, after an edit, and with the clipboard refused. The `/` key, focus
+  after a dialog, typing in the middle of the field or by an input method, and undo.
+- Back with a dialog open, and following a link, reloading or leaving straight after typing.
+- Dark mode on a phone, and a long dialog in a short window. Opening the steps for the largest
+  signatures that I tried, or showing all of 293 recipes, took under half a second.
+
+### For the owner to decide
+
+None of these breaks a rule in SPEC.md or README.md.
+
+1. **Back loses her place in the library.** Go to the table's page 5, or search it for `average`,
+   follow a type's link, and press Back. The table is at page 1, with its search emptied. Should it
+   be as she left it?
+2. **A cleared signature can't be got back.** Type `Matrix Float -> [Float]`, and press the field's ×.
+   Ctrl+Z does nothing, and Back leaves the page. "Browse the library" shows the same table, and is a
+   step that Back undoes. Should × be one too?
+3. **The English can't tell some types apart.** `Text -> Maybe (Result Text Int)` and
+   `Text -> Result Text (Maybe Int)` have different results, but both read "Takes a text. Returns
+   maybe a whole number, or a text as an error." So the reading wouldn't show her that slip.
+4. **The table's search looks for words, and not for types.** `[Float]->Float` gets "No results" there,
+   though the field finds four functions. `Int -> Text` and `Text -> Int` get the same eight rows.
+   Its placeholder is just "Search". Should it say what it searches?
+5. **The steps stay open across Back.** From the first screen, choose "smooth a series", show the steps
+   for List.take, and press the browser's Back. The dialog stays, and changes from "List.take fits,
+   and is more general" to "List.take doesn't fit", which is about the earlier search. Should it close?
