@@ -239,6 +239,47 @@ test "a search that finds nothing leads to one that does" {
     == ["If there's always an answer: Stats.sum, Stats.mean, Stats.median and 1 more"]
 }
 
+const other_way_round = "If the inner pairs are the other way round"
+
+test "a pair that's the other way round leads to the function that takes it" {
+  tab = open_tab("/")
+  tab.type("Type signature", "[(Float, Text)] -> Chart")
+  expect tab.texts(css(".nothing")) == ["Nothing in the library fits this type."]
+  expect tab.texts(css("#nearby a > *"))
+    == ["[(Text, Float)] -> Chart", "{other_way_round}: Plot.bars"]
+  tab.click(css("#nearby a"))
+  expect tab.texts(css(".group-exact h3")) == ["Plot.bars"]
+}
+
+test "inner pairs are turned wherever they are, and her variables keep their names" {
+  (typed, turned, finds) = each(
+    ("[item] -> Maybe ([item], item)", "[item] -> Maybe (item, [item])", "List.uncons"),
+    ("(s -> Maybe (s, x)) -> s -> [x]", "(s -> Maybe (x, s)) -> s -> [x]", "List.unfold"),
+    (
+      "[(Float, group)] -> Map group Float",
+      "[(group, Float)] -> Map group Float",
+      "Stats.meanByGroup, Map.fromList",
+    ),
+    ("[a] -> [(a, Int)]", "[a] -> [(Int, a)]", "List.numbered"),
+  )
+  tab = open_tab("/?q={typed}")
+  expect tab.texts(css("#nearby a > *")) == [turned, "{other_way_round}: {finds}"]
+  if finds == "List.numbered" {
+    expect tab.texts(css(".group-exact h3")) == ["Stats.frequencies"]
+  }
+}
+
+test "turned pairs aren't offered if they find nothing new, and triples aren't turned" {
+  typed = each(
+    "[(a, b)] -> ([a], [b])",
+    "[(Text, Float)] -> ([Text], [Float])",
+    "[(Float, Float)] -> Chart",
+    "[(Int, Text, Float)] -> ([Text], [Int], [Float])",
+  )
+  tab = open_tab("/?q={typed}")
+  expect tab.is_visible(css(".results")) and tab.count(css("#nearby")) == 0
+}
+
 test "likely slips get a caution, once each" {
   tab = open_tab("/")
   expect tab.count(css(".alert")) == 0
