@@ -280,6 +280,14 @@ test "turned pairs aren't offered if they find nothing new, and triples aren't t
   expect tab.is_visible(css(".results")) and tab.count(css("#nearby")) == 0
 }
 
+test "turned pairs are offered last, and list what they named whatever was ticked" {
+  tab = open_tab("/?q=[a] -> Maybe ([a], _)&only=Graph")
+  expect tab.texts(css("#nearby span"))
+    == ["If there's always an answer: Pair.twin", "{other_way_round}: List.uncons"]
+  tab.click(css("#nearby code", text: "[a] -> Maybe (_, [a])"))
+  expect tab.texts(css(single_names)) == ["List.uncons"]
+}
+
 test "likely slips get a caution, once each" {
   tab = open_tab("/")
   expect tab.count(css(".alert")) == 0

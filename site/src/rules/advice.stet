@@ -75,8 +75,31 @@ fn names_found_by(query: Type) -> List<Text> {
   facets.without_narrower(search(query, library.entries)).map(fit => fit.entry.full_name())
 }
 
-// People mostly know what they have, and forget how the answer comes wrapped.
 fn variations(query: Type) -> List<(Text, Type)> {
+  var changes = other_answers(query)
+
+  // Rearranging already reaches a pair that's a whole argument or the whole result.
+  turned = types.function(
+    query.arguments().map(with_inner_pairs_turned),
+    with_inner_pairs_turned(query.returned()),
+  )
+  if turned != query {
+    changes.push(("If the inner pairs are the other way round", turned))
+  }
+
+  changes
+}
+
+fn with_inner_pairs_turned(whole: Type) -> Type {
+  :built(former, parts) = whole else return whole
+  :built(former, parts.map(part => match with_inner_pairs_turned(part) {
+    :built(:tuple, [first, second]) => types.tuple([second, first])
+    other => other
+  }))
+}
+
+// People mostly know what they have, and forget how the answer comes wrapped.
+fn other_answers(query: Type) -> List<(Text, Type)> {
   (arguments, returned) = (query.arguments(), query.returned())
   if arguments.is_empty() {
     return [("If this is what you have", types.function([query], :variable(new_blank)))]
