@@ -149,6 +149,22 @@ test "a dotted name that no function has is refused" {
   expect tab.attribute(field, "aria-invalid") == "true" and tab.count(css("#by-name")) == 0
 }
 
+test "a wrong name shows the library, and the earlier search is forgotten" {
+  typed = each("List.head", "Stats.mea", "Text.len")
+  tab = open_tab("/?q=[Float] -> Float")
+  if each(false, true) {
+    tab.press_in(field, "ctrl+a")
+    tab.paste(field, typed)
+  } else {
+    tab.type(field, typed)
+  }
+
+  expect tab.is_visible("No function has that name.") and tab.is_visible("1–25 of 235")
+  expect tab.count(css("#still-showing, .alert, .nothing, .matches")) == 0
+  tab.paste(field, " ::")
+  expect tab.is_visible("1–25 of 235") and tab.count(css("#still-showing, .matches")) == 0
+}
+
 test "the notation says that she can type a name" {
   tab = open_tab("/")
   expect tab.texts(css("#notation p"))[0]
