@@ -25,8 +25,8 @@ view Page(edit q: Text = opening_query, edit only: Text = "", edit narrower: Boo
   var last_whole: Signature? = none
   live searched: Signature? = match @reading {
     :understood(query) => query
-    :mistaken(_) => @last_whole
-    :blank => none
+    :mistaken(_) if not @request.is_unknown_name() => @last_whole
+    else => none
   }
 
   live cautions = advice.cautions(@q, @searched)

@@ -8,6 +8,8 @@ import ./vocabulary
 // What the field holds: the functions that it names, if any, and how it reads as a signature.
 pub data Request { named: List<Entry>, reading: Reading }
 
+const unknown_name_message = "No function has that name."
+
 spec fn is_called(entry: Entry, name: Str) -> Bool {
   vocabulary.find(name) is none
     and (name.lower_ascii() == "{entry.module}.{entry.name}".lower_ascii()
@@ -32,7 +34,7 @@ pub fn request_of(typed: Str, entries: [Entry]) -> Request {
   reading = signature.reading_of(typed)
   if named.is_empty() and reading is :mistaken(_) and tokens.is_dotted_name(unicode.trim(typed)) {
     mistake = Mistake {
-      message: "No function has that name.",
+      message: unknown_name_message,
       before: "",
       blamed: unicode.trim(typed),
       after: "",
@@ -47,6 +49,10 @@ pub fn request_of(typed: Str, entries: [Entry]) -> Request {
 pub fn Request.is_name(self) -> Bool { not @named.is_empty() }
 
 pub fn Request.is_mistaken(self) -> Bool { not @is_name() and @reading is :mistaken(_) }
+
+pub fn Request.is_unknown_name(self) -> Bool {
+  @reading is :mistaken(mistake) and mistake.message == unknown_name_message
+}
 
 // A name such as `length` is a variable too, and renaming `a` to that mustn't change the results.
 pub fn Request.is_only_name(self) -> Bool {
