@@ -214,6 +214,27 @@ test "she can ask why a function doesn't fit" {
     == ["Replace every α with Int.", "No replacement can make Text the same as Int."]
 }
 
+test "Back closes the steps, and Forward doesn't open them again" {
+  tab = open_tab("/")
+  tab.click("smooth a series")
+  if each(true, false) {
+    tab.click("Show the steps for List.take")
+    expect tab.is_visible("List.take fits, and is more general")
+  } else {
+    tab.type(css("#why-not"), "Stats.mean")
+    tab.press("enter")
+    expect tab.is_visible("Stats.mean doesn't fit")
+  }
+
+  tab.back()
+  expect tab.count(css("dialog")) == 0
+  expect tab.value("Type signature") == "[(Text, Float)] -> ([Text], [Float])"
+  expect tab.texts(css("article h3")) == ["Plot.barAxes", "List.unzip", "Stats.scoresAndLabels"]
+  tab.forward()
+  expect tab.count(css("dialog")) == 0
+  expect tab.value("Type signature") == "Int -> [Float] -> [Float]"
+}
+
 test "asking about a name that doesn't exist opens nothing" {
   tab = open_tab("/")
   tab.type(css("#why-not"), "frobnicate")
