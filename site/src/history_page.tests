@@ -50,3 +50,48 @@ test "so does a wrong name in any module, when it's typed a key at a time" {
     expect tab.is_visible("No function has that name.") and shown(tab) == afresh
   }
 }
+
+// Of the two ways to open them, the one from a card and the one that says why not.
+fn open_steps(tab: BrowserTab, is_from_card: Bool) -> List<Text> {
+  if is_from_card {
+    tab.click("Show the steps for List.take")
+  } else {
+    tab.type(css("#why-not"), "Stats.mean")
+    tab.press("enter")
+  }
+
+  expect tab.count(css("dialog")) == 1
+  tab.texts(css("dialog"))
+}
+
+fn go(tab: BrowserTab, is_back: Bool) {
+  if is_back { tab.back() } else { tab.forward() }
+}
+
+test "open steps never change, and close whatever other text Back or Forward brings" {
+  set_time_limit(120s)
+  (is_from_card, is_back) = (each(true, false), each(true, false))
+  for other in texts {
+    // The search for the steps lies between two others.
+    tab = open_tab("/?q={other}")
+    tab.click("smooth a series")
+    tab.click("Browse the library")
+    put(tab, other)
+    tab.back()
+
+    opened = open_steps(tab, is_from_card)
+    always(() => tab.texts(css("dialog")).all(text => opened.has(text)), () => go(tab, is_back))
+    expect tab.value(field) == other and tab.count(css("dialog")) == 0
+    go(tab, not is_back)
+    expect tab.value(field) == "Int -> [Float] -> [Float]" and tab.count(css("dialog")) == 0
+    tab.close()
+  }
+}
+
+test "they stay open if Back brings only other ticks" {
+  tab = open_tab("/?q=Int -> [Float] -> [Float]&only=Stats")
+  tab.click("smooth a series")
+  opened = open_steps(tab, true)
+  tab.back()
+  expect tab.is_checked("Stats 5") and tab.texts(css("dialog")) == opened
+}
