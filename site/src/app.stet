@@ -55,6 +55,7 @@ view Page(edit q: Text = opening_query, edit only: Text = "", edit narrower: Boo
           if @request.is_mistaken() { <StillShowing query={query}/> }
           if @request.is_name() { <AlsoVariable query={query}/> }
           <Matches
+            typed={@q}
             query={query}
             is_name={@request.is_name()}
             cautions={@cautions}

@@ -12,6 +12,7 @@ import ./working { Working }
 
 // If her signature is also a function's name, she has found something, even if nothing fits it.
 pub view Matches(
+  typed: Str,
   query: Signature,
   is_name: Bool,
   cautions: [Text],
@@ -27,6 +28,13 @@ pub view Matches(
   live shown_recipes = @filters.keep_recipes(@recipes)
   live narrower_count = @unified.count(fit => fit.group() == :narrower)
   live nearby = advice.suggestions(query, @found.map(fit => fit.entry.full_name()))
+
+  // The steps cover the field, but Back and Forward can still change it.
+  task close_steps {
+    restart on typed, query
+
+    @explained = none
+  }
 
   <div class="matches">
     <div class="facets" tabindex="-1">
