@@ -335,6 +335,29 @@ test "she browses the library, and searches for a function's type" {
   expect tab.texts(css(".group-exact h3")) == ["Graph.centrality"]
 }
 
+test "Back brings the library as she left it, and browsing starts it afresh" {
+  (search, names) = (css("main input[type=search]"), css("tbody tr > :first-child"))
+  tab = open_tab("/")
+  tab.click("Browse the library")
+  tab.click("Page 5")
+  tab.click(css("tbody tr:first-child a"))
+  expect tab.texts(css(".group-exact h3")) == ["Map.update"]
+  tab.back()
+  expect tab.is_visible("101–125 of 235") and tab.texts(names)[0] == "Map.update"
+
+  tab.type(search, "average")
+  tab.click(css("tbody tr:first-child a"))
+  expect tab.value("Type signature") == "[Float] -> Float"
+  tab.back()
+  expect tab.value(search) == "average"
+  expect tab.texts(names)
+    == ["Stats.mean", "Stats.weightedMean", "Stats.movingAverage", "Stats.meanByGroup"]
+
+  tab.click(css("tbody tr:first-child a"))
+  tab.click("Browse the library")
+  expect tab.value(search) == "" and tab.is_visible("1–25 of 235")
+}
+
 test "an unfinished signature keeps the last results, and says which they are" {
   tab = open_tab("/")
   tab.type("Type signature", "Int -> Bool")
