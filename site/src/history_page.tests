@@ -95,3 +95,83 @@ test "they stay open if Back brings only other ticks" {
   tab.back()
   expect tab.is_checked("Stats 5") and tab.texts(css("dialog")) == opened
 }
+
+const table_search = "main input[type=search]"
+
+// Each thing that she can do to the table.
+type Change = page | search | sort | filter | page_size | columns
+
+fn change(tab: BrowserTab, what: Change) {
+  match what {
+    :page => tab.click("Page 2")
+    :search => tab.type(css(table_search), "item")
+    :sort => tab.click(css("th button", text: "Function"))
+    :filter => {
+      tab.click("Filter by Module")
+      tab.click("List")
+      tab.press("escape")
+    }
+    :page_size => tab.type("Rows per page", "10")
+    :columns => {
+      tab.click("Columns")
+      tab.click("Module")
+      tab.press("escape")
+    }
+  }
+}
+
+fn library_shown(tab: BrowserTab) -> List<Text> { shown(tab) + [tab.value(css(table_search))] }
+
+test "Back and Forward bring each table as it was left, and a link to the library starts afresh" {
+  set_time_limit(120s)
+  tab = open_tab("/?q=")
+  afresh = library_shown(tab)
+  change(tab, each(Change.all))
+  left = library_shown(tab)
+  expect left != afresh
+
+  tab.click(css("tbody tr:first-child a"))
+  tab.click("Browse the library")
+  expect library_shown(tab) == afresh
+  tab.click("Page 3")
+  second = library_shown(tab)
+  tab.back()
+  tab.back()
+  expect library_shown(tab) == left
+  tab.forward()
+  tab.forward()
+  expect library_shown(tab) == second
+}
+
+test "that's so whatever text the table was below, and with every change or none" {
+  set_time_limit(120s)
+  tab = open_tab("/?q={each("", unfinished, "List.head")}")
+  if each(false, true) {
+    for what in Change.all.reversed() { change(tab, what) }
+  }
+
+  left = library_shown(tab)
+  for link in [css("tbody tr:first-child a"), "titles, by two functions"] {
+    tab.click(link)
+    tab.back()
+    expect library_shown(tab) == left
+  }
+}
+
+test "a table that she typed over starts afresh" {
+  set_time_limit(120s)
+  tab = open_tab("/?q=")
+  afresh = library_shown(tab)
+  for what in Change.all.reversed() { change(tab, what) }
+  put(tab, each("Int -> Bool", "List.length"))
+  put(tab, "")
+  expect library_shown(tab) == afresh
+}
+
+test "Back to a mistake that had results below it still shows results" {
+  tab = open_tab("/?q=[item] -> item")
+  tab.paste(field, " ->")
+  tab.click(css("#nearby code", text: "[item] -> Maybe item"))
+  tab.back()
+  expect tab.texts(css("#still-showing")) == ["Still showing the results for [item] → Maybe item"]
+}
