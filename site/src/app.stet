@@ -1,3 +1,4 @@
+import extra/data_table { Query }
 import widgets/shortcuts
 import widgets/toasts
 import ./rules/advice
@@ -16,7 +17,19 @@ import ./views/type_text { TypeText }
 const opening_query = "[(Text, Float)] -> ([Text], [Float])"
 
 // The address holds the signature or name, the ticked facets and whether narrower functions show.
-view Page(edit q: Text = opening_query, edit only: Text = "", edit narrower: Bool = false) at "/" {
+// The rest is the library's table, for as long as that shows, so that Back brings it as it was.
+view Page(
+  edit q: Text = opening_query,
+  edit only: Text = "",
+  edit narrower: Bool = false,
+  edit search: Text = "",
+  edit filter: Text = "",
+  edit sort: Text = "",
+  edit page: Int = 1,
+  edit page_size: Int = 25,
+  edit columns: Text = "",
+  edit browsing: Bool = false,
+) at "/" {
   live request = lookup.request_of(@q, library.entries)
   live reading = @request.reading
 
@@ -25,16 +38,38 @@ view Page(edit q: Text = opening_query, edit only: Text = "", edit narrower: Boo
   var last_whole: Signature? = none
   live searched: Signature? = match @reading {
     :understood(query) => query
-    :mistaken(_) if not @request.is_unknown_name() => @last_whole
+    :mistaken(_) if not @request.is_unknown_name() and not @browsing => @last_whole
     else => none
   }
 
   live cautions = advice.cautions(@q, @searched)
 
   task remember {
-    restart on @reading
+    restart on @reading, @browsing
 
     @last_whole = @searched
+  }
+
+  live shows_library = @searched is none and not @request.is_name()
+  live table_query = Query {
+    search: @search,
+    filter: @filter,
+    sort: @sort,
+    page: @page,
+    page_size: @page_size,
+  }
+
+  fn show_in_table(query: Query) { (@search, @filter, @sort, @page, @page_size) = query.parts() }
+
+  task follow_library {
+    restart on @request, @browsing
+
+    // The address says when the table is below a mistake, or Back would show a later search there.
+    @browsing = @shows_library and @request.is_mistaken() and not @request.is_unknown_name()
+    if not @shows_library {
+      show_in_table(Query {})
+      @columns = ""
+    }
   }
 
   var listener = shortcuts.Listener()
@@ -62,10 +97,14 @@ view Page(edit q: Text = opening_query, edit only: Text = "", edit narrower: Boo
             ticks={edit @only}
             shows_narrower={edit @narrower}
           />
-        } else if not @request.is_name() {
+        } else if @shows_library {
           <div class="stack">
             <Cautions cautions={@cautions}/>
-            <Catalog/>
+            <Catalog
+              query={@table_query}
+              chosen_columns={edit @columns}
+              on.query={show_in_table(value)}
+            />
           </div>
         }
       </div>

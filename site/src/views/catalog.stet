@@ -1,6 +1,6 @@
 // The whole library, for when the field is empty. Each type is a link that searches for it.
 import fields
-import extra/data_table
+import extra/data_table { Query }
 import ../rules/library
 import ../rules/spelling
 import ./type_text { TypeText }
@@ -29,7 +29,7 @@ fn listing(position: Int) -> Listing {
   }
 }
 
-pub view Catalog() {
+pub view Catalog(query: Query, edit chosen_columns: Text, on.query: Query) {
   live listings = List.filled_by(library.entries.size, position => listing(position))
   live columns = [
     data_table.column("name", "Function"),
@@ -37,7 +37,22 @@ pub view Catalog() {
     data_table.column("signature", "Type", sortable: false, also_shows: ["drawn"]),
     data_table.column("summary", "What it does", sortable: false),
   ]
-  live table = data_table.table(@listings, row => row.name, @columns)
+  live choices = data_table.column_choices()
+  live table = data_table.table(@listings, row => row.name, @columns, query,
+    choices: @choices, on.query: on.query(value))
+
+  // The columns aren't part of a Query, so they're copied each way.
+  task restore_columns {
+    restart on @chosen_columns
+
+    @choices.restore(@chosen_columns)
+  }
+
+  task save_columns {
+    restart on @choices.saved
+
+    @chosen_columns = @choices.saved
+  }
 
   <section class="stack">
     <hgroup>
