@@ -124,12 +124,36 @@ test "a mistake after a name shows the results for the last whole signature" {
   expect tab.texts(css("article h3")) == ["List.unzip"] and tab.count(css(complaints)) == 0
   tab.paste(field, " ::")
   expect tab.texts(css("#still-showing")) == ["Still showing the results for Int → Bool"]
+}
 
-  // Her own type can be spelled like a function.
-  tab.type(field, "Sample")
-  tab.type(field, "Sample ->")
-  expect tab.texts(css("#still-showing")) == ["Still showing the results for Sample"]
+test "so does a mistake after a name without its module, unless that's also a variable" {
+  tab = open_tab("/?q=[Float] -> Float")
+  tab.press_in(field, "ctrl+a")
+  tab.paste(field, "Length")
+  tab.press(".")
+  expect tab.texts(css("#still-showing")) == ["Still showing the results for [Float] → Float"]
+  expect tab.texts(css(".group-exact h3"))
+    == ["Stats.sum", "Stats.mean", "Stats.median", "Stats.deviation"]
+  expect tab.count(css(".alert, .nothing")) == 0
+
+  tab.press_in(field, "ctrl+a")
+  tab.paste(field, "length")
+  tab.press(".")
+  expect tab.texts(css("#still-showing")) == ["Still showing the results for length"]
+}
+
+test "her own type can be spelled like a function, and is searched for once there's more to it" {
+  tab = open_tab("/?q=Int -> Bool")
+  tab.press_in(field, "ctrl+a")
+  tab.paste(field, "Sample")
+  tab.paste(field, " ->")
+  expect tab.texts(css("#still-showing")) == ["Still showing the results for Int → Bool"]
   expect tab.count(css("#by-name")) == 0
+
+  tab.paste(field, " Int")
+  expect tab.count(css("#still-showing, #by-name")) == 0
+  expect tab.texts(css(".alert"))
+    == ["The library has no type called Sample, so only a variable can stand for it."]
 }
 
 test "a name is another search, so the recipes go back to the first ten" {
