@@ -31,23 +31,16 @@ view Page(
   edit browsing: Bool = false,
 ) at "/" {
   live request = lookup.request_of(@q, library.entries)
-  live reading = @request.reading
 
-  // A signature is unfinished for most of the time that it's being typed. The results for the last
-  // whole one stay until there's another, so that the page doesn't flicker.
   var last_whole: Signature? = none
-  live searched: Signature? = match @reading {
-    :understood(query) => query
-    :mistaken(_) if not @request.is_unknown_name() and not @browsing => @last_whole
-    else => none
-  }
-
+  live earlier: Signature? = if @browsing { none } else { @last_whole }
+  live searched = @request.searched(@earlier)
   live cautions = advice.cautions(@q, @searched)
 
   task remember {
-    restart on @reading, @browsing
+    restart on @request, @browsing
 
-    @last_whole = @searched
+    @last_whole = @request.last_whole_after(@earlier)
   }
 
   live shows_library = @searched is none and not @request.is_name()
@@ -65,7 +58,7 @@ view Page(
     restart on @request, @browsing
 
     // The address says when the table is below a mistake, or Back would show a later search there.
-    @browsing = @shows_library and @request.is_mistaken() and not @request.is_unknown_name()
+    @browsing = @shows_library and @request.is_unfinished()
     if not @shows_library {
       show_in_table(Query {})
       @columns = ""
@@ -86,7 +79,7 @@ view Page(
     <main>
       <div>
         <ByName entries={@request.named}/>
-        if @searched is some(query) and not @request.is_only_name() {
+        if @searched is some(query) {
           if @request.is_mistaken() { <StillShowing query={query}/> }
           if @request.is_name() { <AlsoVariable query={query}/> }
           <Matches

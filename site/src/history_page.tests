@@ -51,6 +51,26 @@ test "so does a wrong name in any module, when it's typed a key at a time" {
   }
 }
 
+// The page's own results, or none if it shows only names or the library.
+fn results(tab: BrowserTab) -> List<Text> { tab.texts(css(".matches article, #nearby")) }
+
+test "after any two texts, a mistake shows the results that she saw last since the library" {
+  set_time_limit(120s)
+  first = each(texts)
+  tab = open_tab("/")
+  for second in texts {
+    var last_seen = List<Text>()
+    for text in ["Paper", first, second] {
+      put(tab, text)
+      if tab.count(css(".matches, table")) > 0 { last_seen = results(tab) }
+    }
+
+    put(tab, unfinished)
+    expect results(tab) == last_seen
+    expect tab.is_visible(css("#still-showing")) == not last_seen.is_empty()
+  }
+}
+
 // Of the two ways to open them, the one from a card and the one that says why not.
 fn open_steps(tab: BrowserTab, is_from_card: Bool) -> List<Text> {
   if is_from_card {

@@ -1,7 +1,7 @@
 // Finds functions by their names, for when the field holds one.
 import unicode
 import ./library { Entry }
-import ./signature { Mistake, Reading }
+import ./signature { Mistake, Reading, Signature }
 import ./tokens
 import ./vocabulary
 
@@ -50,14 +50,45 @@ pub fn Request.is_name(self) -> Bool { not @named.is_empty() }
 
 pub fn Request.is_mistaken(self) -> Bool { not @is_name() and @reading is :mistaken(_) }
 
-pub fn Request.is_unknown_name(self) -> Bool {
-  @reading is :mistaken(mistake) and mistake.message == unknown_name_message
+fn Request.is_unknown_name(self) -> Bool {
+  not @is_name() and @reading is :mistaken(mistake) and mistake.message == unknown_name_message
 }
 
+// Any other mistake is taken for a signature that she's still typing.
+pub fn Request.is_unfinished(self) -> Bool { @is_mistaken() and not @is_unknown_name() }
+
 // A name such as `length` is a variable too, and renaming `a` to that mustn't change the results.
-pub fn Request.is_only_name(self) -> Bool {
+fn Request.is_only_name(self) -> Bool {
   :understood(query) = @reading else return @is_name()
   @is_name() and query.type.variables().is_empty()
+}
+
+// The signature whose results show. One is unfinished for most of the time that it's being typed,
+// and the results for the last whole one stay meanwhile, so that the page doesn't flicker.
+pub fn Request.searched(self, last_whole: Signature?) -> Signature? {
+  claim if @reading is :understood(query) and not @is_only_name() { result == query }
+  claim if @is_unfinished() { result == last_whole }
+  claim if @reading is :blank or @is_only_name() or @is_unknown_name() { result is none }
+
+  if @is_unfinished() { return last_whole }
+  if @reading is :understood(query) and not @is_only_name() { query } else { none }
+}
+
+// The last whole signature, once she has seen the page for this request.
+pub fn Request.last_whole_after(self, before: Signature?) -> Signature? {
+  // She's never told that a search is still showing, unless its results were shown.
+  claim result is none or result == before or result == @searched(before)
+
+  // Those that she saw last are kept, and looking up a name doesn't lose them.
+  claim if @searched(before) is some(shown) { result == shown }
+  claim if @is_only_name() { result == before }
+  claim if @is_unknown_name() or (@reading is :blank and not @is_name()) { result is none }
+
+  match @reading {
+    :understood(query) => query
+    :mistaken(_) if not @is_unknown_name() => before
+    else => none
+  }
 }
 
 fn named_by(typed: Str, entries: [Entry]) -> List<Entry> {
