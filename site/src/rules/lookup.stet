@@ -84,11 +84,7 @@ pub fn Request.last_whole_after(self, before: Signature?) -> Signature? {
   claim if @is_only_name() { result == before }
   claim if @is_unknown_name() or (@reading is :blank and not @is_name()) { result is none }
 
-  match @reading {
-    :understood(query) => query
-    :mistaken(_) if not @is_unknown_name() => before
-    else => none
-  }
+  if @is_only_name() { before } else { @searched(before) }
 }
 
 fn named_by(typed: Str, entries: [Entry]) -> List<Entry> {
