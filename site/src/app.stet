@@ -33,6 +33,8 @@ view Page(
   live request = lookup.request_of(@q, library.entries)
 
   var last_whole: Signature? = none
+
+  // `browsing` says that the table is below a mistake, so that Back can't put a later search there.
   live earlier: Signature? = if @browsing { none } else { @last_whole }
   live searched = @request.searched(@earlier)
   live cautions = advice.cautions(@q, @searched)
@@ -57,7 +59,6 @@ view Page(
   task follow_library {
     restart on @request, @browsing
 
-    // The address says when the table is below a mistake, or Back would show a later search there.
     @browsing = @shows_library and @request.is_unfinished()
     if not @shows_library {
       show_in_table(Query {})

@@ -38,8 +38,14 @@ pub view Catalog(query: Query, edit chosen_columns: Text, on.query: Query) {
     data_table.column("summary", "What it does", sortable: false),
   ]
   live choices = data_table.column_choices()
-  live table = data_table.table(@listings, row => row.name, @columns, query,
-    choices: @choices, on.query: on.query(value))
+  live table = data_table.table(
+    @listings,
+    row => row.name,
+    @columns,
+    query,
+    choices: @choices,
+    on.query: on.query(value),
+  )
 
   // The columns aren't part of a Query, so they're copied each way.
   task restore_columns {
