@@ -1,11 +1,12 @@
 import test_tabs { becomes_true, css, open_tab, role }
+import ./page_tests/helpers { field }
 import ./rules/library
 import ./rules/plain
 import ./rules/samples
 
 with test_tabs
 
-// Where a search has recipes too, this leaves them to recipe_page.tests.
+// Where a search has recipes too, this leaves them to recipes.tests.
 const single_names = "article:not(.recipe) h3"
 
 test "the first screen has a result in each group" {
@@ -20,22 +21,22 @@ test "the first screen has a result in each group" {
 
 test "renaming changes only the names in the replacements" {
   tab = open_tab("/")
-  tab.type("Type signature", "[a] -> [b] -> [(a, b)]")
+  tab.type(field, "[a] -> [b] -> [(a, b)]")
   before = tab.texts(css("article h3"))
   expect before[..2] == ["List.zip", "List.cross"]
-  tab.type("Type signature", "[gene] -> [a] -> [(gene, a)]")
+  tab.type(field, "[gene] -> [a] -> [(gene, a)]")
   expect tab.texts(css("article h3")) == before
   expect tab.texts(css(".replacements li"))[..2] == ["α = gene", "β = a"]
 }
 
 test "a card shows every replacement, for the function's variables, hers and her blanks" {
   tab = open_tab("/?narrower=true")
-  tab.type("Type signature", "[(a, b, Int)] -> ([a], [b], [Int])")
+  tab.type(field, "[(a, b, Int)] -> ([a], [b], [Int])")
   expect tab.texts(css("hgroup h2")) == ["More general 1"]
   expect tab.texts(css("article h3")) == ["List.unzip3"]
   expect tab.texts(css(".replacements li")) == ["α = a", "β = b", "γ = Int"]
 
-  tab.type("Type signature", "[(Text, b, Int)] -> (_, [Bool], _)")
+  tab.type(field, "[(Text, b, Int)] -> (_, [Bool], _)")
   expect tab.texts(css("hgroup h2")) == ["Narrower 1"]
   expect tab.texts(css(".replacements li"))
     == ["α = Text", "β = Bool", "γ = Int", "b = Bool", "_1 = [Text]", "_2 = [Int]"]
@@ -45,7 +46,7 @@ test "a long list is drawn whole, in the plain version's groups and order" {
   typed = "[a] -> _ -> _"
   expected = plain.search(signature.parse(typed).type, library.entries)
   tab = open_tab("/?narrower=true")
-  tab.type("Type signature", typed)
+  tab.type(field, typed)
   expect tab.texts(css("article h3")) == expected.map(each => each.entry.full_name())
 
   counts = List.filled_by(4, group => expected.count(each => each.closest[0].rank.0 == group))
@@ -59,9 +60,9 @@ test "a long list is drawn whole, in the plain version's groups and order" {
 
 test "the signature is read back in words, or its mistake is marked" {
   tab = open_tab("/")
-  tab.type("Type signature", "[Paper] -> Int")
+  tab.type(field, "[Paper] -> Int")
   expect tab.texts(css("#reading")) == ["Takes a list of papers. Returns a whole number."]
-  tab.type("Type signature", "[Paper] => Int")
+  tab.type(field, "[Paper] => Int")
   expect tab.texts(css("#reading mark")) == ["=>"]
   expect tab.is_visible(fat_arrow_advice)
 }
@@ -71,18 +72,18 @@ const fat_arrow_advice =
 
 test "a type class is refused, and she's told to leave it out" {
   tab = open_tab("/")
-  tab.type("Type signature", each("Ord a => [a] -> [a]", "Int => Int"))
+  tab.type(field, each("Ord a => [a] -> [a]", "Int => Int"))
   expect tab.texts(css("#reading mark")) == ["=>"] and tab.is_visible(fat_arrow_advice)
 }
 
 test "an example is a search that Back undoes and a reload keeps" {
   tab = open_tab("/")
-  tab.type("Type signature", "Int -> Bool")
+  tab.type(field, "Int -> Bool")
   tab.click("a list of pairs to a pair of lists")
   tab.reload()
   expect tab.texts(css(".group-exact h3")) == ["List.unzip"]
   tab.back()
-  expect tab.value("Type signature") == "Int -> Bool"
+  expect tab.value(field) == "Int -> Bool"
 }
 
 test "every example finds something" {
@@ -96,13 +97,13 @@ test "every example finds something" {
 test "clearing the field leaves it empty and focused" {
   tab = open_tab("/")
   tab.click("Clear the signature")
-  expect tab.value("Type signature") == "" and tab.is_focused("Type signature")
+  expect tab.value(field) == "" and tab.is_focused(field)
   expect tab.count(css("article")) == 0
 }
 
 test "facets count and narrow the results" {
   tab = open_tab("/")
-  tab.type("Type signature", "Int -> [Float] -> [Float]")
+  tab.type(field, "Int -> [Float] -> [Float]")
   expect tab.texts(css(single_names)) == [
     "List.take", "List.drop", "Stats.movingAverage", "Pair.second", "Function.always", "Pair.first",
   ]
@@ -139,7 +140,7 @@ test "a tick that's left from another search is plain to see, and can be cleared
   tab = open_tab("/")
   tab.click("None 1")
   expect tab.texts(css(single_names)) == ["Plot.barAxes"]
-  tab.type("Type signature", "[Int] -> Bool")
+  tab.type(field, "[Int] -> Bool")
   expect tab.is_checked("None 0") and tab.is_visible("The filters hide everything that fits.")
   tab.click("Clear the filters")
   expect tab.texts(css(single_names)) == ["List.isEmpty"]
@@ -199,7 +200,7 @@ test "the steps of a match are shown, and Escape closes them" {
 
 test "she can ask why a function doesn't fit" {
   tab = open_tab("/")
-  tab.type("Type signature", "a -> [a]")
+  tab.type(field, "a -> [a]")
   tab.type(css("#why-not"), "function.IDENT")
   tab.press("enter")
   expect tab.is_visible("Function.identity doesn't fit")
@@ -207,7 +208,7 @@ test "she can ask why a function doesn't fit" {
     == ["Replace every α with a.", "a would have to be [a], and no type can contain itself."]
   tab.click("Close")
 
-  tab.type("Type signature", "[Int] -> [Text]")
+  tab.type(field, "[Int] -> [Text]")
   tab.type(css("#why-not"), "reverse")
   tab.press("enter")
   expect tab.texts(css(".move"))
@@ -228,11 +229,11 @@ test "Back closes the steps, and Forward doesn't open them again" {
 
   tab.back()
   expect tab.count(css("dialog")) == 0
-  expect tab.value("Type signature") == "[(Text, Float)] -> ([Text], [Float])"
+  expect tab.value(field) == "[(Text, Float)] -> ([Text], [Float])"
   expect tab.texts(css("article h3")) == ["Plot.barAxes", "List.unzip", "Stats.scoresAndLabels"]
   tab.forward()
   expect tab.count(css("dialog")) == 0
-  expect tab.value("Type signature") == "Int -> [Float] -> [Float]"
+  expect tab.value(field) == "Int -> [Float] -> [Float]"
 }
 
 test "asking about a name that doesn't exist opens nothing" {
@@ -245,7 +246,7 @@ test "asking about a name that doesn't exist opens nothing" {
 
 test "a search that finds nothing leads to one that does" {
   tab = open_tab("/")
-  tab.type("Type signature", "[item] -> item")
+  tab.type(field, "[item] -> item")
   expect tab.is_visible("Nothing in the library fits this type.")
   expect tab.texts(css("#nearby span")) == [
     "If there may be no answer: List.first, List.last, Stats.mode",
@@ -255,7 +256,7 @@ test "a search that finds nothing leads to one that does" {
   tab.click(css("#nearby code", text: "[item] -> Maybe item"))
   expect tab.texts(css(single_names)) == ["List.first", "List.last", "Stats.mode"]
 
-  tab.type("Type signature", "[Float] -> Maybe Float")
+  tab.type(field, "[Float] -> Maybe Float")
   expect tab.texts(css("#nearby span"))
     == ["If there's always an answer: Stats.sum, Stats.mean, Stats.median and 1 more"]
 }
@@ -264,7 +265,7 @@ const other_way_round = "If the inner pairs are the other way round"
 
 test "a pair that's the other way round leads to the function that takes it" {
   tab = open_tab("/")
-  tab.type("Type signature", "[(Float, Text)] -> Chart")
+  tab.type(field, "[(Float, Text)] -> Chart")
   expect tab.texts(css(".nothing")) == ["Nothing in the library fits this type."]
   expect tab.texts(css("#nearby a > *"))
     == ["[(Text, Float)] -> Chart", "{other_way_round}: Plot.bars"]
@@ -312,13 +313,13 @@ test "turned pairs are offered last, and list what they named whatever was ticke
 test "likely slips get a caution, once each" {
   tab = open_tab("/")
   expect tab.count(css(".alert")) == 0
-  tab.type("Type signature", "string -> Flaot -> string")
+  tab.type(field, "string -> Flaot -> string")
   expect tab.texts(css(".alert")) == [
     "string is a variable, since it begins with a small letter. The type is called Text.",
     "The library has no type called Flaot, so only a variable can stand for it.",
   ]
 
-  tab.type("Type signature", "(Int, Int, Int) -> Int -> Int -> Chart")
+  tab.type(field, "(Int, Int, Int) -> Int -> Int -> Chart")
   expect tab.texts(css(".alert"))
     == ["At most 4 values are rearranged, so some orders weren't tried."]
 }
@@ -331,7 +332,7 @@ test "she browses the library, and searches for a function's type" {
   tab.type(css("main input[type=search]"), "pagerank")
   expect tab.texts(css("tbody a")) == ["Graph α → Map α Float"]
   tab.click(css("tbody a"))
-  expect tab.value("Type signature") == "Graph a -> Map a Float"
+  expect tab.value(field) == "Graph a -> Map a Float"
   expect tab.texts(css(".group-exact h3")) == ["Graph.centrality"]
 }
 
@@ -347,7 +348,7 @@ test "Back brings the library as she left it, and browsing starts it afresh" {
 
   tab.type(search, "average")
   tab.click(css("tbody tr:first-child a"))
-  expect tab.value("Type signature") == "[Float] -> Float"
+  expect tab.value(field) == "[Float] -> Float"
   tab.back()
   expect tab.value(search) == "average"
   expect tab.texts(names)
@@ -360,15 +361,15 @@ test "Back brings the library as she left it, and browsing starts it afresh" {
 
 test "an unfinished signature keeps the last results, and says which they are" {
   tab = open_tab("/")
-  tab.type("Type signature", "Int -> Bool")
+  tab.type(field, "Int -> Bool")
   expect tab.count(css("#still-showing")) == 0
-  tab.type("Type signature", "Int -> Bool -")
-  tab.type("Type signature", "Int -> Bool ->")
+  tab.type(field, "Int -> Bool -")
+  tab.type(field, "Int -> Bool ->")
   expect tab.texts(css("#still-showing")) == ["Still showing the results for Int → Bool"]
   expect tab.texts(css(single_names)) == ["Number.isPrime"]
 
   tab.click("Clear the signature")
-  tab.type("Type signature", "[")
+  tab.type(field, "[")
   expect tab.count(css("article, #still-showing")) == 0 and tab.is_visible("The library")
 }
 
@@ -380,10 +381,10 @@ test "a link to an unfinished signature opens with its mistake marked" {
 test "the slash key goes to the signature" {
   tab = open_tab("/")
   tab.click("smooth a series")
-  expect not tab.is_focused("Type signature")
+  expect not tab.is_focused(field)
   tab.press("/")
-  expect tab.is_focused("Type signature")
-  expect tab.value("Type signature") == "Int -> [Float] -> [Float]"
+  expect tab.is_focused(field)
+  expect tab.value(field) == "Int -> [Float] -> [Float]"
 }
 
 test "the page fits a phone" {
@@ -437,7 +438,7 @@ test "replacements that multiply at each variable stay small enough to show" {
     "T b c d{" _".repeat(18)} -> T (T a a a a a) (T b b b b) (T c c c c){" d".repeat(18)}",
   )
   tab = open_tab("/")
-  tab.type("Type signature", typed)
+  tab.type(field, typed)
   tab.click("Show narrower functions")
   expect tab.texts(css("article h3")) == ["Function.identity"]
   expect tab.count(css("article *")) < 5000
@@ -453,8 +454,8 @@ test "replacements that multiply at each variable stay small enough to show" {
 test "on a phone, the type whose results are still showing can be read to its end" {
   tab = open_tab("/")
   tab.resize(360, 800)
-  tab.type("Type signature", "Int -> [Float] -> Int -> [Float] -> [Float]")
-  tab.type("Type signature", "Int -> [Float] -> Int -> [Float] -> [Float] ->")
+  tab.type(field, "Int -> [Float] -> Int -> [Float] -> [Float]")
+  tab.type(field, "Int -> [Float] -> Int -> [Float] -> [Float] ->")
   line = tab.bounding_box(css("#still-showing"))
   written = tab.bounding_box(css("#still-showing code"))
   expect written.y + written.height <= line.y + line.height
@@ -473,7 +474,7 @@ test "however long a signature or its names are, none of it is cut off or spills
   tab.resize(width, 800)
   expect not tab.overflows_horizontally(css("html, #reading, .results, .results > *"))
 
-  tab.paste("Type signature", " ->")
+  tab.paste(field, " ->")
   expect not tab.overflows_horizontally(css("html, #reading, #still-showing"))
   line = tab.bounding_box(css("#still-showing"))
   written = tab.bounding_box(css("#still-showing code"))
@@ -485,7 +486,7 @@ test "the results don't move when a short signature is left unfinished" {
   tab = open_tab("/?q=Int->Bool")
   tab.resize(1280, 800)
   before = tab.bounding_box(css(".matches")).y - tab.bounding_box(css("main")).y
-  tab.type("Type signature", "Int->Bool->")
+  tab.type(field, "Int->Bool->")
   after = tab.bounding_box(css(".matches")).y - tab.bounding_box(css("main")).y
   expect tab.is_visible(css("#still-showing")) and (after - before).abs() < 0.5
 }
@@ -522,7 +523,7 @@ test "the text of any cell in the library finds its own row" {
 
 test "a card shows the values that are added to hers, and takes them last" {
   tab = open_tab("/?only=Stats+reordered")
-  tab.type("Type signature", "[Float] -> _")
+  tab.type(field, "[Float] -> _")
   expect tab.texts(css("article h3")) == ["Stats.quantile", "Stats.confidence"]
   card = "article:first-of-type"
   expect tab.texts(css("{card} .adjustment")) == ["Arguments reordered"]
@@ -546,7 +547,7 @@ test "a card shows the values that are added to hers, and takes them last" {
 // Whatever comes before the steps, and then the last of them.
 fn why_not(typed: Str, name: Str) -> List<Text> {
   tab = open_tab("/")
-  tab.type("Type signature", typed)
+  tab.type(field, typed)
   tab.type(css("#why-not"), name)
   tab.press("enter")
   expect tab.is_visible("{name} doesn't fit")
@@ -603,10 +604,10 @@ test "the order that she wrote is explained when no other is closer" {
 
 test "a signature can be pasted with its full name" {
   tab = open_tab("/?narrower=true")
-  tab.type("Type signature", "[(a, b)] -> ([a], [b])")
+  tab.type(field, "[(a, b)] -> ([a], [b])")
   expected = tab.texts(css("article"))
   tab.click("Clear the signature")
-  tab.type("Type signature", "{each("List.unzip ::", "Data.List.unzip :")} [(a, b)] -> ([a], [b])")
+  tab.type(field, "{each("List.unzip ::", "Data.List.unzip :")} [(a, b)] -> ([a], [b])")
   expect tab.texts(css("article")) == expected
   expect tab.texts(css(".group-exact h3")) == ["List.unzip"]
 }
@@ -616,12 +617,12 @@ const bracket_caution =
 
 test "square brackets right after a type's name get a caution" {
   tab = open_tab("/")
-  tab.type("Type signature", each("List[Float] -> Float", "Text -> Optional[Int]"))
+  tab.type(field, each("List[Float] -> Float", "Text -> Optional[Int]"))
   expect tab.is_visible("No single function fits this type.")
   expect tab.texts(css(".alert")) == [bracket_caution]
 
   for typed in ["Maybe [a] -> [a]", "[[Float]] -> Float"] {
-    tab.type("Type signature", typed)
+    tab.type(field, typed)
     expect tab.count(css(".alert")) == 0
   }
 }
@@ -632,7 +633,7 @@ test "that's so for any type's name, wherever it is, and even if the signature i
   for name in ["List", "Dict", "Int", "Ünknown"] {
     for around in ["@[a]", "f :: a -> (@[[a]], @[b])", "@[Text, Int] -> Int", "@[]"] {
       for gap in ["", " ", "\u{a0}"] {
-        tab.type("Type signature", around.replace("@", "{name}{gap}"))
+        tab.type(field, around.replace("@", "{name}{gap}"))
         expect tab.texts(css(".alert")).count(text => text == bracket_caution) == Int(gap == "")
       }
     }
@@ -642,12 +643,12 @@ test "that's so for any type's name, wherever it is, and even if the signature i
 test "it shows once whether or not there are earlier results, and not for other brackets" {
   tab = open_tab("/?q=Dict[Text, Int]")
   expect tab.texts(css(".alert")) == [bracket_caution] and tab.is_visible("The library")
-  tab.type("Type signature", "List[Float]")
-  tab.type("Type signature", "List[Float] ->")
+  tab.type(field, "List[Float]")
+  tab.type(field, "List[Float] ->")
   expect tab.texts(css(".alert")) == [bracket_caution] and tab.is_visible(css("#still-showing"))
 
   for typed in ["Int->[Int]", "List::[a]", "Map Int([a])", "Map a[b]", "Map _[b]", "Map [Int][b]"] {
-    tab.type("Type signature", typed)
+    tab.type(field, typed)
     expect tab.count(css(".alert")) == 0
   }
 }
@@ -655,9 +656,9 @@ test "it shows once whether or not there are earlier results, and not for other 
 test "the opening signature shows whole in its field at any width, focused or not" {
   set_time_limit(120s)
   tab = open_tab("/")
-  if each(false, true) { tab.focus("Type signature") }
+  if each(false, true) { tab.focus(field) }
   for width in 350..=1290 by 20 {
     tab.resize(width, 800)
-    expect not tab.overflows_horizontally("Type signature")
+    expect not tab.overflows_horizontally(field)
   }
 }

@@ -1,11 +1,11 @@
 // What the page carries over from one text to the next, and what Back and Forward bring. These try
 // every kind of text in turn, and judge the page only by what it showed before.
 import test_tabs { BrowserTab, css, open_tab }
-import ./rules/library
+import ../rules/library
+import ./helpers { field, put }
 
 with test_tabs
 
-const field = "Type signature"
 const unfinished = "["
 
 // One of each kind that the field can hold.
@@ -19,12 +19,6 @@ const texts: List<Text> = [
   "f :: Length",
   "List.head",
 ]
-
-// All at once, so that nothing is searched for on the way.
-fn put(tab: BrowserTab, text: Str) {
-  tab.press_in(field, "ctrl+a")
-  if text.is_empty() { tab.press("backspace") } else { tab.paste(field, text) }
-}
 
 // Everything below the search box, but for the notation.
 fn shown(tab: BrowserTab) -> List<Text> { tab.texts(css("main > div")) }

@@ -1,11 +1,11 @@
-// What the page shows for a function's name. The rest of it is tested in app.tests.
+// What the page shows for a function's name.
 import test_tabs { css, open_tab }
-import ./rules/library
-import ./rules/spelling
+import ../rules/library
+import ../rules/spelling
+import ./helpers { field, put }
 
 with test_tabs
 
-const field = "Type signature"
 const named = "#by-name h3"
 
 // All the ways in which the page says that something is wrong, or that nothing was found.
@@ -117,10 +117,7 @@ test "renaming a variable to a function's name keeps its results, below those fu
 
 test "a mistake after a name shows the results for the last whole signature" {
   tab = open_tab("/?q=Int -> Bool")
-
-  // Typed a key at a time, it would begin with whole signatures such as `Lis`.
-  tab.press_in(field, "ctrl+a")
-  tab.paste(field, "List.unzip")
+  put(tab, "List.unzip")
   expect tab.texts(css("article h3")) == ["List.unzip"] and tab.count(css(complaints)) == 0
   tab.paste(field, " ::")
   expect tab.texts(css("#still-showing")) == ["Still showing the results for Int → Bool"]
@@ -128,24 +125,21 @@ test "a mistake after a name shows the results for the last whole signature" {
 
 test "so does a mistake after a name without its module, unless that's also a variable" {
   tab = open_tab("/?q=[Float] -> Float")
-  tab.press_in(field, "ctrl+a")
-  tab.paste(field, "Length")
+  put(tab, "Length")
   tab.press(".")
   expect tab.texts(css("#still-showing")) == ["Still showing the results for [Float] → Float"]
   expect tab.texts(css(".group-exact h3"))
     == ["Stats.sum", "Stats.mean", "Stats.median", "Stats.deviation"]
   expect tab.count(css(".alert, .nothing")) == 0
 
-  tab.press_in(field, "ctrl+a")
-  tab.paste(field, "length")
+  put(tab, "length")
   tab.press(".")
   expect tab.texts(css("#still-showing")) == ["Still showing the results for length"]
 }
 
 test "her own type can be spelled like a function, and is searched for once there's more to it" {
   tab = open_tab("/?q=Int -> Bool")
-  tab.press_in(field, "ctrl+a")
-  tab.paste(field, "Sample")
+  put(tab, "Sample")
   tab.paste(field, " ->")
   expect tab.texts(css("#still-showing")) == ["Still showing the results for Int → Bool"]
   expect tab.count(css("#by-name")) == 0
@@ -159,8 +153,7 @@ test "her own type can be spelled like a function, and is searched for once ther
 test "a name is another search, so the recipes go back to the first ten" {
   tab = open_tab("/?q=[[Float]] -> [Float]")
   tab.click("Show 1 more recipe")
-  tab.press_in(field, "ctrl+a")
-  tab.paste(field, "List.unzip")
+  put(tab, "List.unzip")
   tab.paste(field, " ::")
   expect tab.count(css(".recipe")) == 10 and tab.is_visible(css("#still-showing"))
 }
@@ -176,12 +169,7 @@ test "a dotted name that no function has is refused" {
 test "a wrong name shows the library, and the earlier search is forgotten" {
   typed = each("List.head", "Stats.mea", "Text.len")
   tab = open_tab("/?q=[Float] -> Float")
-  if each(false, true) {
-    tab.press_in(field, "ctrl+a")
-    tab.paste(field, typed)
-  } else {
-    tab.type(field, typed)
-  }
+  if each(false, true) { put(tab, typed) } else { tab.type(field, typed) }
 
   expect tab.is_visible("No function has that name.") and tab.is_visible("1–25 of 235")
   expect tab.count(css("#still-showing, .alert, .nothing, .matches")) == 0

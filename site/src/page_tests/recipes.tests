@@ -1,14 +1,15 @@
-// What the page shows of recipes. The rest of it is tested in app.tests.
+// What the page shows of recipes.
 import test_tabs { css, open_tab }
-import ./rules/library
-import ./rules/plain
-import ./rules/signature
+import ../rules/library
+import ../rules/plain
+import ../rules/signature
+import ./helpers { field }
 
 with test_tabs
 
 test "a search that no single function fits shows its recipes" {
   tab = open_tab("/")
-  tab.type("Type signature", "[Paper] -> [Text]")
+  tab.type(field, "[Paper] -> [Text]")
   expect tab.texts(css(".facets p")) == ["0 of 235 functions fit"]
   expect tab.texts(css(".nothing")) == ["No single function fits this type."]
   expect tab.texts(css("hgroup h2")) == ["Two functions 6"]
@@ -62,12 +63,12 @@ test "recipes come after the narrower functions, and are the same with or withou
 test "with no recipe there's no section" {
   tab = open_tab("/")
   for typed in ["[(Text, Float)] -> ([Text], [Float])", "[Paper] -> _", "_ -> Chart"] {
-    tab.type("Type signature", typed)
+    tab.type(field, typed)
     expect tab.count(css("#recipes, .nothing")) == 0
   }
 
   for typed in ["[a] -> [Float]", "([a], [b]) -> Map a b"] {
-    tab.type("Type signature", typed)
+    tab.type(field, typed)
     expect tab.count(css("#recipes")) == 0
     expect tab.texts(css(".nothing")) == ["Nothing in the library fits this type."]
   }
@@ -145,13 +146,13 @@ test "the rest stay until the signature changes, whatever is ticked" {
   tab.click("Show 1 more recipe")
   tab.click("Variables filled in 1")
   tab.click("Clear the filters")
-  tab.paste("Type signature", " ")
-  tab.paste("Type signature", "->")
+  tab.paste(field, " ")
+  tab.paste(field, "->")
   expect tab.count(css(".recipe")) == 11 and tab.is_visible(css("#still-showing"))
 
-  tab.type("Type signature", "Map k _ -> Map k _ -> Map k _")
+  tab.type(field, "Map k _ -> Map k _ -> Map k _")
   expect tab.count(css(".recipe")) == 10 and tab.is_visible("Show 16 more recipes")
-  tab.type("Type signature", "[[Float]] -> [Float]")
+  tab.type(field, "[[Float]] -> [Float]")
   expect tab.count(css(".recipe")) == 10
 }
 
