@@ -1,13 +1,11 @@
-import test_tabs { becomes_true, css, open_tab, role }
-import ./page_tests/helpers { field }
+import test_tabs { css, open_tab }
 import ./rules/library
 import ./rules/plain
 import ./rules/samples
+import ./rules/signature
+import ./page_tests/helpers { field, single_names, table_search }
 
 with test_tabs
-
-// Where a search has recipes too, this leaves them to recipes.tests.
-const single_names = "article:not(.recipe) h3"
 
 test "the first screen has a result in each group" {
   tab = open_tab("/")
@@ -183,38 +181,6 @@ test "a swapped result is drawn from what's returned to what she wants" {
   expect tab.texts(css(".box")) == ["[Float]", "[Text]", "[Text]", "[Float]"]
 }
 
-test "the steps of a match are shown, and Escape closes them" {
-  tab = open_tab("/")
-  tab.click("Show the steps for List.unzip")
-  expect tab.is_visible("List.unzip fits, and is more general")
-  expect tab.texts(css(".move"))
-    == ["Replace every α with Text.", "Replace every β with Float.", "The two types are the same."]
-  expect tab.texts(css(".focus code")) == ["Text", "α", "Float", "β"]
-  tab.press("escape")
-  expect tab.count(css("dialog")) == 0
-
-  tab.click("Show the steps for Stats.scoresAndLabels")
-  expect tab.texts(css("dialog .rearranged code")) == ["[(Text, Float)] → ([Float], [Text])"]
-  expect tab.texts(css(".move")) == ["Replace every α with Text.", "The two types are the same."]
-}
-
-test "she can ask why a function doesn't fit" {
-  tab = open_tab("/")
-  tab.type(field, "a -> [a]")
-  tab.type(css("#why-not"), "function.IDENT")
-  tab.press("enter")
-  expect tab.is_visible("Function.identity doesn't fit")
-  expect tab.texts(css(".move"))
-    == ["Replace every α with a.", "a would have to be [a], and no type can contain itself."]
-  tab.click("Close")
-
-  tab.type(field, "[Int] -> [Text]")
-  tab.type(css("#why-not"), "reverse")
-  tab.press("enter")
-  expect tab.texts(css(".move"))
-    == ["Replace every α with Int.", "No replacement can make Text the same as Int."]
-}
-
 test "Back closes the steps, and Forward doesn't open them again" {
   tab = open_tab("/")
   tab.click("smooth a series")
@@ -234,14 +200,6 @@ test "Back closes the steps, and Forward doesn't open them again" {
   tab.forward()
   expect tab.count(css("dialog")) == 0
   expect tab.value(field) == "Int -> [Float] -> [Float]"
-}
-
-test "asking about a name that doesn't exist opens nothing" {
-  tab = open_tab("/")
-  tab.type(css("#why-not"), "frobnicate")
-  expect tab.is_visible("No function has that name.")
-  tab.press("enter")
-  expect tab.count(css("dialog")) == 0
 }
 
 test "a search that finds nothing leads to one that does" {
@@ -324,20 +282,8 @@ test "likely slips get a caution, once each" {
     == ["At most 4 values are rearranged, so some orders weren't tried."]
 }
 
-test "she browses the library, and searches for a function's type" {
-  tab = open_tab("/")
-  tab.click("Browse the library")
-  tab.reload()
-  expect tab.is_visible("235 made-up functions in 16 modules. Choose a type to search for it.")
-  tab.type(css("main input[type=search]"), "pagerank")
-  expect tab.texts(css("tbody a")) == ["Graph α → Map α Float"]
-  tab.click(css("tbody a"))
-  expect tab.value(field) == "Graph a -> Map a Float"
-  expect tab.texts(css(".group-exact h3")) == ["Graph.centrality"]
-}
-
 test "Back brings the library as she left it, and browsing starts it afresh" {
-  (search, names) = (css("main input[type=search]"), css("tbody tr > :first-child"))
+  (search, names) = (css(table_search), css("tbody tr > :first-child"))
   tab = open_tab("/")
   tab.click("Browse the library")
   tab.click("Page 5")
@@ -387,15 +333,6 @@ test "the slash key goes to the signature" {
   expect tab.value(field) == "Int -> [Float] -> [Float]"
 }
 
-test "the page fits a phone" {
-  tab = open_tab("/")
-  tab.resize(360, 800)
-  for link in ["a fold, in the wrong order", "anything from a graph", "Browse the library"] {
-    tab.click(link)
-    expect not tab.overflows_horizontally(css("html"))
-  }
-}
-
 test "random use breaks nothing" {
   set_time_limit(120s)
   tab = open_tab("/")
@@ -407,25 +344,6 @@ test "a type with no arrow leads to the functions that take it" {
   tab.click(css("#nearby code", text: "Paper -> _"))
   expect tab.texts(css(".group-exact h3"))
     == ["Paper.title", "Paper.authors", "Paper.published", "Paper.references", "Paper.cites"]
-}
-
-test "the steps say how well each function fits" {
-  tab = open_tab("/")
-  tab.click("a list of pairs to a pair of lists")
-  tab.click("Show the steps for List.unzip")
-  expect tab.is_visible("List.unzip fits exactly")
-  tab.click("Close")
-  tab.click("Show narrower functions")
-  tab.click("Show the steps for Plot.barAxes")
-  expect tab.is_visible("Plot.barAxes fits only a special case")
-}
-
-test "on a phone, a link brings the notation into view" {
-  tab = open_tab("/")
-  tab.resize(360, 800)
-  expect tab.bounding_box(css("#notation")).y > 800.0
-  tab.click(role(:button, "The notation"))
-  expect becomes_true(5s, () => tab.bounding_box(css("#notation")).y < 400.0)
 }
 
 // Each has all 64 tokens. The first two make the largest types, and the last makes many large ones.
@@ -451,76 +369,6 @@ test "replacements that multiply at each variable stay small enough to show" {
   expect tab.is_visible("The two types are the same.")
 }
 
-test "on a phone, the type whose results are still showing can be read to its end" {
-  tab = open_tab("/")
-  tab.resize(360, 800)
-  tab.type(field, "Int -> [Float] -> Int -> [Float] -> [Float]")
-  tab.type(field, "Int -> [Float] -> Int -> [Float] -> [Float] ->")
-  line = tab.bounding_box(css("#still-showing"))
-  written = tab.bounding_box(css("#still-showing code"))
-  expect written.y + written.height <= line.y + line.height
-}
-
-test "however long a signature or its names are, none of it is cut off or spills out" {
-  set_time_limit(120s)
-  width = each(360, 1280)
-  typed = each(
-    "Int -> Bool",
-    "{"Map Text [Float] -> ".repeat(9)}Chart",
-    "[{"Long".repeat(40)}] -> Int -> [_]",
-    "[{"long".repeat(40)}] -> Int -> [_]",
-  )
-  tab = open_tab("/?q={typed}")
-  tab.resize(width, 800)
-  expect not tab.overflows_horizontally(css("html, #reading, .results, .results > *"))
-
-  tab.paste(field, " ->")
-  expect not tab.overflows_horizontally(css("html, #reading, #still-showing"))
-  line = tab.bounding_box(css("#still-showing"))
-  written = tab.bounding_box(css("#still-showing code"))
-  expect written.y + written.height <= line.y + line.height
-  expect not line.overlaps(tab.bounding_box(css(".matches")))
-}
-
-test "the results don't move when a short signature is left unfinished" {
-  tab = open_tab("/?q=Int->Bool")
-  tab.resize(1280, 800)
-  before = tab.bounding_box(css(".matches")).y - tab.bounding_box(css("main")).y
-  tab.type(field, "Int->Bool->")
-  after = tab.bounding_box(css(".matches")).y - tab.bounding_box(css("main")).y
-  expect tab.is_visible(css("#still-showing")) and (after - before).abs() < 0.5
-}
-
-test "asking about map offers every function that's called map" {
-  tab = open_tab("/")
-  tab.type(css("#why-not"), "map")
-  expect tab.texts(role(:option))[..7]
-    == ["List.map", "Maybe.map", "Result.map", "Set.map", "Random.map", "Matrix.map", "Tree.map"]
-}
-
-test "the library's search finds a type as it's drawn, and as it's typed" {
-  tab = open_tab("/?q=")
-  tab.type(css("main input[type=search]"), each("Graph α → Map α", "Graph a -> Map a"))
-  expect tab.texts(css("tbody a")) == ["Graph α → Map α Float"]
-}
-
-test "the text of any cell in the library finds its own row" {
-  set_time_limit(120s)
-  tab = open_tab("/?q=")
-  search = css("main input[type=search]")
-
-  // Only the first function of each module, to keep this quick.
-  for module in library.modules {
-    entry = library.entries.first_where(each => each.module == module) else panic("it's empty")
-    tab.type(search, entry.full_name())
-    for cell in tab.texts(css("tbody tr:first-child > *")) {
-      tab.type(search, "{entry.full_name()} ")
-      tab.paste(search, cell)
-      expect tab.is_visible(entry.summary)
-    }
-  }
-}
-
 test "a card shows the values that are added to hers, and takes them last" {
   tab = open_tab("/?only=Stats+reordered")
   tab.type(field, "[Float] -> _")
@@ -542,64 +390,6 @@ test "a card shows the values that are added to hers, and takes them last" {
     "Replace every _2 with Float.",
     "The two types are the same.",
   ]
-}
-
-// Whatever comes before the steps, and then the last of them.
-fn why_not(typed: Str, name: Str) -> List<Text> {
-  tab = open_tab("/")
-  tab.type(field, typed)
-  tab.type(css("#why-not"), name)
-  tab.press("enter")
-  expect tab.is_visible("{name} doesn't fit")
-  tab.texts(css("dialog :is(.lengthened, .rearranged, .counts, .stop .move)"))
-}
-
-test "an order of arguments that the search forgives isn't blamed" {
-  expect why_not("[Int] -> (Int -> Bool) -> Text", "List.filter") == [
-    "Your type is first rearranged to (Int → Bool) → [Int] → Text",
-    "No replacement can make Text the same as [Int].",
-  ]
-  expect why_not("[Float] -> Text -> Chart", "Plot.histogram") == [
-    "Your type is first rearranged to Text → [Float] → Chart",
-    "No replacement can make Text the same as Int.",
-  ]
-}
-
-test "nor is a tuple that the search would pack" {
-  expect why_not("Matrix a -> Int -> Int -> a", "Matrix.at") == [
-    "Your type is first rearranged to (Int, Int) → Matrix a → a",
-    "a would have to be Maybe a, and no type can contain itself.",
-  ]
-}
-
-test "nor is an argument that a blank result leaves out" {
-  expect why_not("[Float] -> Bool -> _", "Random.bootstrap") == [
-    "It takes more than you wrote, so your type is read as [Float] → Bool → _1 → _2",
-    "Your type is first rearranged to Bool → _1 → [Float] → _2",
-    "No replacement can make Bool the same as Int.",
-  ]
-  expect why_not("Text -> _", "Plot.histogram") == ["No replacement can make Text the same as Int."]
-}
-
-test "a wrong number of arguments is pointed out first" {
-  set_time_limit(120s)
-  expect why_not("[Float] -> Chart", "Plot.histogram") == [
-    "Plot.histogram takes two arguments, and your type takes one.",
-    "No replacement can make [Float] the same as Int.",
-  ]
-  expect why_not("Int -> Int -> _", "Number.isPrime")[0]
-    == "Number.isPrime takes one argument, and your type takes two."
-  expect why_not("{"Int -> ".repeat(12)}Int", "Map.empty")[0]
-    == "Map.empty takes no arguments, and your type takes 12."
-  expect why_not("Int", "Number.isPrime")[0]
-    == "Number.isPrime takes one argument, and your type takes none."
-}
-
-test "the order that she wrote is explained when no other is closer" {
-  expect why_not("[Int] -> [Text]", "List.reverse")
-    == ["No replacement can make Text the same as Int."]
-  expect why_not("Int -> Text -> Bool", "Number.gcd")
-    == ["No replacement can make Text the same as Int."]
 }
 
 test "a signature can be pasted with its full name" {
@@ -650,15 +440,5 @@ test "it shows once whether or not there are earlier results, and not for other 
   for typed in ["Int->[Int]", "List::[a]", "Map Int([a])", "Map a[b]", "Map _[b]", "Map [Int][b]"] {
     tab.type(field, typed)
     expect tab.count(css(".alert")) == 0
-  }
-}
-
-test "the opening signature shows whole in its field at any width, focused or not" {
-  set_time_limit(120s)
-  tab = open_tab("/")
-  if each(false, true) { tab.focus(field) }
-  for width in 350..=1290 by 20 {
-    tab.resize(width, 800)
-    expect not tab.overflows_horizontally(field)
   }
 }

@@ -2,6 +2,10 @@
 import test_tabs { BrowserTab }
 
 pub const field = "Type signature"
+pub const table_search = "main input[type=search]"
+
+// Where a search has recipes too, this leaves them to recipes.tests.
+pub const single_names = "article:not(.recipe) h3"
 
 // Replaces the field's text all at once. Typing would search for whole signatures on the way, such
 // as the `Lis` of `List.unzip`.

@@ -2,7 +2,7 @@
 // every kind of text in turn, and judge the page only by what it showed before.
 import test_tabs { BrowserTab, css, open_tab }
 import ../rules/library
-import ./helpers { field, put }
+import ./helpers { field, put, table_search }
 
 with test_tabs
 
@@ -109,8 +109,6 @@ test "they stay open if Back brings only other ticks" {
   tab.back()
   expect tab.is_checked("Stats 5") and tab.texts(css("dialog")) == opened
 }
-
-const table_search = "main input[type=search]"
 
 // Each thing that she can do to the table.
 type Change = page | search | sort | filter | page_size | columns

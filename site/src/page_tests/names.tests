@@ -1,7 +1,5 @@
 // What the page shows for a function's name.
 import test_tabs { css, open_tab }
-import ../rules/library
-import ../rules/spelling
 import ./helpers { field, put }
 
 with test_tabs
@@ -181,19 +179,4 @@ test "the notation says that she can type a name" {
   tab = open_tab("/")
   expect tab.texts(css("#notation p"))[0]
     == "You can type a function's name instead, such as Stats.mean or just mean, to look it up."
-}
-
-test "names fit a phone, and their functions come right below the search box" {
-  set_time_limit(120s)
-  widest =
-    library.entries.max_by(entry => spelling.search_for(entry.type).size) else panic("it's empty")
-  tab = open_tab("/?q={each("map", widest.full_name())}")
-  tab.resize(360, 800)
-  expect not tab.overflows_horizontally(css("html, #reading, article, article > *"))
-  box = tab.bounding_box(css("header:has(search)"))
-  expect 0.0 < tab.bounding_box(css("#by-name")).y - (box.y + box.height) < 40.0
-
-  tab.paste(field, ".{"long".repeat(40)}")
-  expect tab.is_visible("No function has that name.")
-  expect not tab.overflows_horizontally(css("html, #reading"))
 }

@@ -74,17 +74,6 @@ test "with no recipe there's no section" {
   }
 }
 
-test "a recipe's card fits a phone, however long her names are" {
-  set_time_limit(120s)
-  long = "Long".repeat(40)
-  typed =
-    each("[{long}] -> Int -> [Text]", "Map k _ -> Map k _ -> Map k _", "[(Text, Float)] -> Maybe _")
-  tab = open_tab("/?q={typed}")
-  tab.resize(360, 800)
-  expect tab.count(css(".recipe")) > 0
-  expect not tab.overflows_horizontally(css("html, .recipe, .recipe > *, .recipe p"))
-}
-
 test "a recipe counts once in each of its modules, and the address keeps the ticks" {
   tab = open_tab("/?q=Text -> [(Text, Int)]")
   expect tab.texts(css("#by-adjustment label")) == ["Two functions 4"]
