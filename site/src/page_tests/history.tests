@@ -1,68 +1,46 @@
-// What the page carries over from one text to the next, and what Back and Forward bring. These try
-// every kind of text in turn, and judge the page only by what it showed before.
+// What Back and Forward bring: the search, the steps, and the library's table.
 import test_tabs { BrowserTab, css, open_tab }
-import ../rules/library
-import ./helpers { field, put, table_search }
+import ./helpers { each_kind_of_text, field, put, shown, table_search, unfinished }
 
 with test_tabs
 
-const unfinished = "["
-
-// One of each kind that the field can hold.
-const texts: List<Text> = [
-  "",
-  "Int -> Bool",
-  unfinished,
-  "List.length",
-  "Length",
-  "length",
-  "f :: Length",
-  "List.head",
-]
-
-// Everything below the search box, but for the notation.
-fn shown(tab: BrowserTab) -> List<Text> { tab.texts(css("main > div")) }
-
-test "whatever came before, a wrong name shows what an empty field does, now and after a mistake" {
-  set_time_limit(120s)
-  afresh = shown(open_tab("/?q="))
+test "an example is a search that Back undoes and a reload keeps" {
   tab = open_tab("/")
-  for earlier in texts {
-    for text in ["Text -> Int", earlier, "Stats.mea"] { put(tab, text) }
-    expect tab.is_visible("No function has that name.") and shown(tab) == afresh
-    put(tab, unfinished)
-    expect shown(tab) == afresh
-  }
+  tab.type(field, "Int -> Bool")
+  tab.click("a list of pairs to a pair of lists")
+  tab.reload()
+  expect tab.texts(css(".group-exact h3")) == ["List.unzip"]
+  tab.back()
+  expect tab.value(field) == "Int -> Bool"
 }
 
-test "so does a wrong name in any module, when it's typed a key at a time" {
-  set_time_limit(120s)
-  afresh = shown(open_tab("/?q="))
-  tab = open_tab("/")
-  for module in library.modules {
-    tab.type(field, "{module}.x")
-    expect tab.is_visible("No function has that name.") and shown(tab) == afresh
-  }
+test "Back to a mistake that had results below it still shows results" {
+  tab = open_tab("/?q=[item] -> item")
+  tab.paste(field, " ->")
+  tab.click(css("#nearby code", text: "[item] -> Maybe item"))
+  tab.back()
+  expect tab.texts(css("#still-showing")) == ["Still showing the results for [item] → Maybe item"]
 }
 
-// The page's own results, or none if it shows only names or the library.
-fn results(tab: BrowserTab) -> List<Text> { tab.texts(css(".matches article, #nearby")) }
-
-test "after any two texts, a mistake shows the results that she saw last since the library" {
-  set_time_limit(120s)
-  first = each(texts)
+test "Back closes the steps, and Forward doesn't open them again" {
   tab = open_tab("/")
-  for second in texts {
-    var last_seen = List<Text>()
-    for text in ["Paper", first, second] {
-      put(tab, text)
-      if tab.count(css(".matches, table")) > 0 { last_seen = results(tab) }
-    }
-
-    put(tab, unfinished)
-    expect results(tab) == last_seen
-    expect tab.is_visible(css("#still-showing")) == not last_seen.is_empty()
+  tab.click("smooth a series")
+  if each(true, false) {
+    tab.click("Show the steps for List.take")
+    expect tab.is_visible("List.take fits, and is more general")
+  } else {
+    tab.type(css("#why-not"), "Stats.mean")
+    tab.press("enter")
+    expect tab.is_visible("Stats.mean doesn't fit")
   }
+
+  tab.back()
+  expect tab.count(css("dialog")) == 0
+  expect tab.value(field) == "[(Text, Float)] -> ([Text], [Float])"
+  expect tab.texts(css("article h3")) == ["Plot.barAxes", "List.unzip", "Stats.scoresAndLabels"]
+  tab.forward()
+  expect tab.count(css("dialog")) == 0
+  expect tab.value(field) == "Int -> [Float] -> [Float]"
 }
 
 // Of the two ways to open them, the one from a card and the one that says why not.
@@ -85,7 +63,7 @@ fn go(tab: BrowserTab, is_back: Bool) {
 test "open steps never change, and close whatever other text Back or Forward brings" {
   set_time_limit(120s)
   (is_from_card, is_back) = (each(true, false), each(true, false))
-  for other in texts {
+  for other in each_kind_of_text {
     // The search for the steps lies between two others.
     tab = open_tab("/?q={other}")
     tab.click("smooth a series")
@@ -108,6 +86,29 @@ test "they stay open if Back brings only other ticks" {
   opened = open_steps(tab, true)
   tab.back()
   expect tab.is_checked("Stats 5") and tab.texts(css("dialog")) == opened
+}
+
+test "Back brings the library as she left it, and browsing starts it afresh" {
+  (search, names) = (css(table_search), css("tbody tr > :first-child"))
+  tab = open_tab("/")
+  tab.click("Browse the library")
+  tab.click("Page 5")
+  tab.click(css("tbody tr:first-child a"))
+  expect tab.texts(css(".group-exact h3")) == ["Map.update"]
+  tab.back()
+  expect tab.is_visible("101–125 of 235") and tab.texts(names)[0] == "Map.update"
+
+  tab.type(search, "average")
+  tab.click(css("tbody tr:first-child a"))
+  expect tab.value(field) == "[Float] -> Float"
+  tab.back()
+  expect tab.value(search) == "average"
+  expect tab.texts(names)
+    == ["Stats.mean", "Stats.weightedMean", "Stats.movingAverage", "Stats.meanByGroup"]
+
+  tab.click(css("tbody tr:first-child a"))
+  tab.click("Browse the library")
+  expect tab.value(search) == "" and tab.is_visible("1–25 of 235")
 }
 
 // Each thing that she can do to the table.
@@ -178,12 +179,4 @@ test "a table that she typed over starts afresh" {
   put(tab, each("Int -> Bool", "List.length"))
   put(tab, "")
   expect library_shown(tab) == afresh
-}
-
-test "Back to a mistake that had results below it still shows results" {
-  tab = open_tab("/?q=[item] -> item")
-  tab.paste(field, " ->")
-  tab.click(css("#nearby code", text: "[item] -> Maybe item"))
-  tab.back()
-  expect tab.texts(css("#still-showing")) == ["Still showing the results for [item] → Maybe item"]
 }

@@ -1,13 +1,10 @@
 // What the page shows for a function's name.
 import test_tabs { css, open_tab }
-import ./helpers { field, put }
+import ./helpers { complaints, field, put }
 
 with test_tabs
 
 const named = "#by-name h3"
-
-// All the ways in which the page says that something is wrong, or that nothing was found.
-const complaints = "#reading mark, input[aria-invalid=true], .nothing, .alert, #still-showing"
 
 test "a name shows its function, whose type leads to the others that do the same job" {
   tab = open_tab("/")
@@ -113,41 +110,6 @@ test "renaming a variable to a function's name keeps its results, below those fu
   expect tab.texts(css(".facets")) == counts
 }
 
-test "a mistake after a name shows the results for the last whole signature" {
-  tab = open_tab("/?q=Int -> Bool")
-  put(tab, "List.unzip")
-  expect tab.texts(css("article h3")) == ["List.unzip"] and tab.count(css(complaints)) == 0
-  tab.paste(field, " ::")
-  expect tab.texts(css("#still-showing")) == ["Still showing the results for Int → Bool"]
-}
-
-test "so does a mistake after a name without its module, unless that's also a variable" {
-  tab = open_tab("/?q=[Float] -> Float")
-  put(tab, "Length")
-  tab.press(".")
-  expect tab.texts(css("#still-showing")) == ["Still showing the results for [Float] → Float"]
-  expect tab.texts(css(".group-exact h3"))
-    == ["Stats.sum", "Stats.mean", "Stats.median", "Stats.deviation"]
-  expect tab.count(css(".alert, .nothing")) == 0
-
-  put(tab, "length")
-  tab.press(".")
-  expect tab.texts(css("#still-showing")) == ["Still showing the results for length"]
-}
-
-test "her own type can be spelled like a function, and is searched for once there's more to it" {
-  tab = open_tab("/?q=Int -> Bool")
-  put(tab, "Sample")
-  tab.paste(field, " ->")
-  expect tab.texts(css("#still-showing")) == ["Still showing the results for Int → Bool"]
-  expect tab.count(css("#by-name")) == 0
-
-  tab.paste(field, " Int")
-  expect tab.count(css("#still-showing, #by-name")) == 0
-  expect tab.texts(css(".alert"))
-    == ["The library has no type called Sample, so only a variable can stand for it."]
-}
-
 test "a name is another search, so the recipes go back to the first ten" {
   tab = open_tab("/?q=[[Float]] -> [Float]")
   tab.click("Show 1 more recipe")
@@ -162,17 +124,6 @@ test "a dotted name that no function has is refused" {
   tab.type(field, typed)
   expect tab.texts(css("#reading mark, #reading strong")) == [typed, "No function has that name."]
   expect tab.attribute(field, "aria-invalid") == "true" and tab.count(css("#by-name")) == 0
-}
-
-test "a wrong name shows the library, and the earlier search is forgotten" {
-  typed = each("List.head", "Stats.mea", "Text.len")
-  tab = open_tab("/?q=[Float] -> Float")
-  if each(false, true) { put(tab, typed) } else { tab.type(field, typed) }
-
-  expect tab.is_visible("No function has that name.") and tab.is_visible("1–25 of 235")
-  expect tab.count(css("#still-showing, .alert, .nothing, .matches")) == 0
-  tab.paste(field, " ::")
-  expect tab.is_visible("1–25 of 235") and tab.count(css("#still-showing, .matches")) == 0
 }
 
 test "the notation says that she can type a name" {
