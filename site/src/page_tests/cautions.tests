@@ -33,7 +33,7 @@ test "square brackets right after a type's name get a caution" {
   }
 }
 
-test "that's so for any type's name, wherever it is, and even if the signature is refused" {
+test "a bracket after any type's name gets the caution, even in a signature that's refused" {
   set_time_limit(120s)
   tab = open_tab("/")
   for name in ["List", "Dict", "Int", "Ünknown"] {
@@ -46,7 +46,7 @@ test "that's so for any type's name, wherever it is, and even if the signature i
   }
 }
 
-test "it shows once whether or not there are earlier results, and not for other brackets" {
+test "the bracket caution shows once, with or without earlier results, and not for other brackets" {
   tab = open_tab("/?q=Dict[Text, Int]")
   expect tab.texts(css(".alert")) == [bracket_caution] and tab.is_visible("The library")
   tab.type(field, "List[Float]")

@@ -14,7 +14,7 @@ test "an example is a search that Back undoes and a reload keeps" {
   expect tab.value(field) == "Int -> Bool"
 }
 
-test "Back to a mistake that had results below it still shows results" {
+test "Back to a mistake that had results below it shows the most recent whole search" {
   tab = open_tab("/?q=[item] -> item")
   tab.paste(field, " ->")
   tab.click(css("#nearby code", text: "[item] -> Maybe item"))
@@ -80,7 +80,7 @@ test "open steps never change, and close whatever other text Back or Forward bri
   }
 }
 
-test "they stay open if Back brings only other ticks" {
+test "the steps stay open if Back brings only other ticks" {
   tab = open_tab("/?q=Int -> [Float] -> [Float]&only=Stats")
   tab.click("smooth a series")
   opened = open_steps(tab, true)
@@ -156,7 +156,7 @@ test "Back and Forward bring each table as it was left, and a link to the librar
   expect library_shown(tab) == second
 }
 
-test "that's so whatever text the table was below, and with every change or none" {
+test "Back brings the table as it was left, below any text, and with every change or none" {
   set_time_limit(120s)
   tab = open_tab("/?q={each("", unfinished, "List.head")}")
   if each(false, true) {

@@ -63,7 +63,7 @@ test "a name shows whatever is ticked, the address holds it, and its link drops 
   }
 }
 
-test "anything else is still read as a signature" {
+test "a text that's no function's name is read as a signature" {
   tab = open_tab("/")
   tab.type(field, "Map")
   expect tab.texts(css("#reading strong")) == ["Map takes two types after it, as in (Map a b)."]

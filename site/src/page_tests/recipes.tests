@@ -130,7 +130,7 @@ test "ten recipes show, and a button adds the rest and moves the focus to them" 
   expect tab.count(css("#recipes > button")) == 0 and tab.is_focused(css(".recipe:last-of-type"))
 }
 
-test "the rest stay until the signature changes, whatever is ticked" {
+test "recipes past the first ten stay until the signature changes, whatever is ticked" {
   tab = open_tab("/?q=[[Float]] -> [Float]")
   tab.click("Show 1 more recipe")
   tab.click("Variables filled in 1")
@@ -145,7 +145,7 @@ test "the rest stay until the signature changes, whatever is ticked" {
   expect tab.count(css(".recipe")) == 10
 }
 
-test "the ten are taken from what the ticks let through" {
+test "the first ten recipes are taken from what the ticks let through" {
   // Of this search's 17 recipes, the last is the only one from Result.
   tab = open_tab("/?q=Int -> [Float] -> [Float]&only=Result")
   expect tab.texts(css("article h3")) == ["Result.withDefault with Result.fail"]
@@ -159,7 +159,7 @@ test "an example shows recipes" {
   expect tab.texts(css("article h3"))[0] == "List.map with Paper.title"
 }
 
-test "a long list is drawn whole, in the plain version's order, after the exact matches" {
+test "a long list of recipes is drawn whole, in the plain version's order, after the exact matches" {
   set_time_limit(120s)
   typed = "[_] -> [_]"
   expected = plain.recipes(signature.parse(typed).type, library.entries)

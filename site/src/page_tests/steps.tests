@@ -73,7 +73,7 @@ fn why_not(typed: Str, name: Str) -> List<Text> {
   tab.texts(css("dialog :is(.lengthened, .rearranged, .counts, .stop .move)"))
 }
 
-test "an order of arguments that the search forgives isn't blamed" {
+test "the steps don't blame an order of arguments that the search forgives" {
   expect why_not("[Int] -> (Int -> Bool) -> Text", "List.filter") == [
     "Your type is first rearranged to (Int → Bool) → [Int] → Text",
     "No replacement can make Text the same as [Int].",
@@ -84,14 +84,14 @@ test "an order of arguments that the search forgives isn't blamed" {
   ]
 }
 
-test "nor is a tuple that the search would pack" {
+test "the steps don't blame a tuple that the search would pack" {
   expect why_not("Matrix a -> Int -> Int -> a", "Matrix.at") == [
     "Your type is first rearranged to (Int, Int) → Matrix a → a",
     "a would have to be Maybe a, and no type can contain itself.",
   ]
 }
 
-test "nor is an argument that a blank result leaves out" {
+test "the steps don't blame an argument that a blank result leaves out" {
   expect why_not("[Float] -> Bool -> _", "Random.bootstrap") == [
     "It takes more than you wrote, so your type is read as [Float] → Bool → _1 → _2",
     "Your type is first rearranged to Bool → _1 → [Float] → _2",

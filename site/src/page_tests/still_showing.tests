@@ -33,7 +33,7 @@ test "a mistake after a name shows the results for the last whole signature" {
   expect tab.texts(css("#still-showing")) == ["Still showing the results for Int → Bool"]
 }
 
-test "so does a mistake after a name without its module, unless that's also a variable" {
+test "a name without its module keeps the last whole signature, unless it's also a variable" {
   tab = open_tab("/?q=[Float] -> Float")
   put(tab, "Length")
   tab.press(".")
@@ -83,7 +83,7 @@ test "whatever came before, a wrong name shows what an empty field does, now and
   }
 }
 
-test "so does a wrong name in any module, when it's typed a key at a time" {
+test "a wrong name in any module, typed a key at a time, shows what an empty field does" {
   set_time_limit(120s)
   afresh = shown(open_tab("/?q="))
   tab = open_tab("/")

@@ -98,7 +98,7 @@ test "all the inner pairs are turned at once, and nothing else is" (taken: Outer
   }
 }
 
-test "that goes for a pair at any depth" {
+test "an inner pair is turned at any depth" {
   expect tried_for_pairs("[((a, b), Set (c, d))] -> (a, b) -> (a, (b, c, (d, _)))")
     == "[(Set (d, c), (b, a))] -> (a, b) -> (a, (b, c, (_, d)))"
 }

@@ -41,7 +41,10 @@ test "every function is explained as in the plain version" (
   }
 }
 
-test "so is each function for a type that's near its own" (slips: samples.Slips, first: u8) {
+test "each function is explained as in the plain version, for a type that's near its own" (
+  slips: samples.Slips,
+  first: u8,
+) {
   for at in Int(first) % 5..library.entries.size by 5 {
     entry = library.entries[at]
     typed = samples.misremembered(entry.type, slips)

@@ -183,7 +183,9 @@ test "with a blank result, the order of a function's arguments doesn't matter" (
   for entry in library.entries { expect_found_in_any_order(query, entry) }
 }
 
-test "nor does it when she knows some of that function's own arguments" (slips: samples.Slips) {
+test "with a blank result and some of a function's own arguments, their order doesn't matter" (
+  slips: samples.Slips,
+) {
   for entry in library.entries {
     typed = samples.misremembered(entry.type, slips + [:forget_result])
     if tokens.split(typed).size > tokens.max_tokens { continue }  // The page refuses these.

@@ -85,7 +85,7 @@ test "some signatures have no recipe" {
   expect called(typed) == []
 }
 
-test "none is sought for no argument or five, or for a bare blank among others" {
+test "no recipe is sought for no argument or five, or for a bare blank among others" {
   expect called("Int -> Char -> Int -> Text -> Text")
     .has("Text.padLeft n char (Text.repeat m text)")
 

@@ -125,7 +125,7 @@ const constraints: List<Text> = [
   "forall a. Num a", "sort :: Ord a", "Data.List.sort :: (Ord a)",
 ]
 
-test "any constraint gets that advice, whatever it's on" (sample: samples.Outer) {
+test "any type class gets the advice to leave it out, whatever it's on" (sample: samples.Outer) {
   for constraint in constraints {
     expect complaint("{constraint} => {sample.write()}")
       == "{constraint} «=>» {sample.write()} {fat_arrow_advice}"
