@@ -1,6 +1,6 @@
 // The facets' ticks and counts. How recipes are counted is in recipes.tests.
 import test_tabs { css, open_tab }
-import ./helpers { field, single_names }
+import ./helpers { field, put, single_names }
 
 with test_tabs
 
@@ -53,4 +53,20 @@ test "a tick that's left from another search is plain to see, and can be cleared
 test "an address with a filter that doesn't exist hides nothing" {
   tab = open_tab("/?only=Nonsense")
   expect tab.count(css("article")) == 3
+}
+
+test "a tick outlasts a name and a wrong name" {
+  tab = open_tab("/?q=Int -> [Float] -> [Float]&only=Stats")
+  for text in ["List.unzip", "List.head", "[Float] -> Float"] { put(tab, text) }
+  expect tab.is_checked("Stats 6")
+  expect tab.texts(css("hgroup h2")) == ["Exact 4", "Two functions 2"]
+  expect tab.texts(css(single_names))
+    == ["Stats.sum", "Stats.mean", "Stats.median", "Stats.deviation"]
+  expect tab.texts(css(".recipe h3"))
+    == ["Stats.weightedMean with List.neighbors", "Stats.tTest with Pair.twin"]
+}
+
+test "an address can tick both no adjustment and two functions" {
+  tab = open_tab("/?q=Int -> Bool&only=None combined")
+  expect tab.texts(css("hgroup h2")) == ["Exact 1", "Two functions 3"]
 }

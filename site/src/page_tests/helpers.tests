@@ -3,6 +3,7 @@ import test_tabs { BrowserTab, css }
 
 pub const field = "Type signature"
 pub const table_search = "main input[type=search]"
+pub const table_names = "tbody tr > :first-child"
 
 // Where a search has recipes too, this leaves them to recipes.tests.
 pub const single_names = "article:not(.recipe) h3"

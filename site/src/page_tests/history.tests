@@ -1,6 +1,6 @@
 // What Back and Forward bring: the search, the steps, and the library's table.
 import test_tabs { BrowserTab, css, open_tab }
-import ./helpers { each_kind_of_text, field, put, shown, table_search, unfinished }
+import ./helpers { each_kind_of_text, field, put, shown, table_names, table_search, unfinished }
 
 with test_tabs
 
@@ -89,7 +89,7 @@ test "the steps stay open if Back brings only other ticks" {
 }
 
 test "Back brings the library as she left it, and browsing starts it afresh" {
-  (search, names) = (css(table_search), css("tbody tr > :first-child"))
+  (search, names) = (css(table_search), css(table_names))
   tab = open_tab("/")
   tab.click("Browse the library")
   tab.click("Page 5")
@@ -109,6 +109,17 @@ test "Back brings the library as she left it, and browsing starts it afresh" {
   tab.click(css("tbody tr:first-child a"))
   tab.click("Browse the library")
   expect tab.value(search) == "" and tab.is_visible("1–25 of 235")
+}
+
+test "an address opens the table at its page, which a reload keeps and Back returns to" {
+  tab = open_tab("/?q=&page=5")
+  expect tab.is_visible("101–125 of 235") and tab.texts(css(table_names))[0] == "Map.update"
+  tab.reload()
+  expect tab.is_visible("101–125 of 235") and tab.texts(css(table_names))[0] == "Map.update"
+  tab.click("Browse the library")
+  expect tab.is_visible("1–25 of 235") and tab.texts(css(table_names))[0] == "List.map"
+  tab.back()
+  expect tab.is_visible("101–125 of 235") and tab.texts(css(table_names))[0] == "Map.update"
 }
 
 // Each thing that she can do to the table.

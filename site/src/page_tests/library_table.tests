@@ -1,7 +1,7 @@
 // The library's table. What Back does to it is in history.tests.
 import test_tabs { css, open_tab }
 import ../rules/library
-import ./helpers { field, table_search }
+import ./helpers { field, put, table_names, table_search, unfinished }
 
 with test_tabs
 
@@ -38,4 +38,37 @@ test "the text of any cell in the library finds its own row" {
       expect tab.is_visible(entry.summary)
     }
   }
+}
+
+test "an address that's past the table's end opens its last page" {
+  tab = open_tab("/?q=&page=99")
+  expect tab.is_visible("226–235 of 235") and tab.texts(css(table_names))[0] == "Paper.readBibtex"
+}
+
+test "an address gives the table's sorting and rows per page" {
+  tab = open_tab("/?q=&sort=-name&page_size=10&page=2")
+  names = tab.texts(css(table_names))
+  expect tab.is_visible("11–20 of 235") and names.size == 10
+  expect names[0] == "Text.trim" and names[9] == "Text.padLeft"
+}
+
+test "an address with a whole signature drops what it says about the table" {
+  tab = open_tab("/?q=Int->Bool&page=3&browsing=true")
+  expect tab.texts(css(".group-exact h3")) == ["Number.isPrime"] and tab.count(css("table")) == 0
+  tab.paste(field, " ->")
+  expect tab.texts(css("#still-showing")) == ["Still showing the results for Int → Bool"]
+  tab.click("Clear the signature")
+  expect tab.is_visible("1–25 of 235")
+}
+
+test "the table keeps its page below a mistake or a wrong name, and loses it to a right name" {
+  tab = open_tab("/?q=&page=3")
+  for text in [unfinished, "List.head"] {
+    put(tab, text)
+    expect tab.is_visible("51–75 of 235")
+  }
+
+  put(tab, "Stats.mean")
+  tab.click("Clear the signature")
+  expect tab.is_visible("1–25 of 235")
 }

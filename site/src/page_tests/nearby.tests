@@ -76,3 +76,12 @@ test "turned pairs are offered last, and list what they named whatever was ticke
   tab.click(css("#nearby code", text: "[a] -> Maybe (_, [a])"))
   expect tab.texts(css(single_names)) == ["List.uncons"]
 }
+
+test "a nearby search goes once the narrower functions show all that it finds" {
+  tab = open_tab("/?q=[(b, a)] -> Map a b")
+  expect tab.texts(css("#nearby a > *"))
+    == ["[(a, b)] -> Map a b", "{other_way_round}: Map.fromList"]
+  tab.click("Show narrower functions")
+  expect tab.texts(css(".group-narrower h3")) == ["Map.fromList", "Stats.meanByGroup"]
+  expect tab.count(css("#nearby")) == 0
+}

@@ -47,6 +47,13 @@ test "a function that's used twice is drawn with different letters" {
   expect tab.texts(css("{first_card} .replacements li")) == ["α = {name}", "β = [{name}]"]
 }
 
+test "a recipe lists the outer function's variables, then the inner's, and then her blanks" {
+  tab = open_tab("/?q=[_] -> [Int] -> Map Text _")
+  expect tab.texts(css("{first_card} .adapter")) == ["wanted xs ys = Map.fromList (List.zip xs ys)"]
+  expect tab.texts(css("{first_card} .replacements li"))
+    == ["α = Text", "β = Int", "γ = Text", "δ = Int", "_1 = Text", "_2 = Int"]
+}
+
 test "recipes come after the narrower functions, and are the same with or without them" {
   tab = open_tab("/?q=a -> Int")
   lines: List<Text> = [

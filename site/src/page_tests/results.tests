@@ -59,6 +59,13 @@ test "a card shows every replacement, for the function's variables, hers and her
     == ["α = Text", "β = Bool", "γ = Int", "b = Bool", "_1 = [Text]", "_2 = [Int]"]
 }
 
+test "a card lists the function's variables first, and then hers and her blanks as she wrote them" {
+  tab = open_tab("/?narrower=true&q=[(_, b, Int)] -> ([Text], [Bool], _)")
+  expect tab.texts(css("article h3")) == ["List.unzip3"]
+  expect tab.texts(css(".replacements li"))
+    == ["α = Text", "β = Bool", "γ = Int", "_1 = Text", "b = Bool", "_2 = [Int]"]
+}
+
 // Each has all 64 tokens. The first two make the largest types, and the last makes many large ones.
 test "replacements that multiply at each variable stay small enough to show" {
   set_time_limit(120s)

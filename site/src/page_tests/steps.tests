@@ -31,6 +31,23 @@ test "the steps say how well each function fits" {
   expect tab.is_visible("Plot.barAxes fits only a special case")
 }
 
+test "below a mistake, the steps are for the signature that's still showing" {
+  tab = open_tab("/?q=Int -> [Float] -> [Float]")
+  tab.paste(field, " ->")
+  tab.click("Show the steps for List.take")
+  expect tab.is_visible("List.take fits, and is more general")
+  expect tab.texts(css(".move")) == ["Replace every α with Float.", "The two types are the same."]
+}
+
+test "below a name that's also a variable, the steps are for that variable" {
+  tab = open_tab("/?q=length")
+  tab.type(css("#why-not"), "Stats.mean")
+  tab.press("enter")
+  expect tab.is_visible("Stats.mean fits only a special case")
+  expect tab.texts(css(".move"))
+    == ["Replace every length with [Float] → Float.", "The two types are the same."]
+}
+
 test "she can ask why a function doesn't fit" {
   tab = open_tab("/")
   tab.type(field, "a -> [a]")
