@@ -2,8 +2,9 @@ import extra/data_table { Query }
 import widgets/shortcuts
 import widgets/toasts
 import ./rules/advice
+import ./rules/field
 import ./rules/library
-import ./rules/lookup
+import ./rules/showing
 import ./rules/signature { Signature }
 import ./rules/spelling
 import ./views/catalog { Catalog }
@@ -30,22 +31,22 @@ view Page(
   edit columns: Text = "",
   edit browsing: Bool = false,
 ) at "/" {
-  live request = lookup.request_of(@q, library.entries)
+  live contents = field.contents_of(@q, library.entries)
 
   var last_whole: Signature? = none
 
   // `browsing` says that the table is below a mistake, so that Back can't put a later search there.
   live earlier: Signature? = if @browsing { none } else { @last_whole }
-  live searched = @request.searched(@earlier)
+  live searched = showing.searched(@contents, @earlier)
   live cautions = advice.cautions(@q, @searched)
 
   task remember {
-    restart on @request, @browsing
+    restart on @contents, @browsing
 
-    @last_whole = @request.last_whole_after(@earlier)
+    @last_whole = showing.last_whole_after(@contents, @earlier)
   }
 
-  live shows_library = @searched is none and not @request.is_name()
+  live shows_library = @searched is none and @contents is not :name(_)
   live table_query = Query {
     search: @search,
     filter: @filter,
@@ -57,9 +58,9 @@ view Page(
   fn show_in_table(query: Query) { (@search, @filter, @sort, @page, @page_size) = query.parts() }
 
   task follow_library {
-    restart on @request, @browsing
+    restart on @contents, @browsing
 
-    @browsing = @shows_library and @request.is_unfinished()
+    @browsing = @shows_library and @contents is :unfinished(_)
     if not @shows_library {
       show_in_table(Query {})
       @columns = ""
@@ -75,18 +76,18 @@ view Page(
         <h1>"Functions Found by Type"</h1>
         <p>"You know what goes in and what comes out. Find out what it's called."</p>
       </hgroup>
-      <SearchBox text={edit @q} request={@request}/>
+      <SearchBox text={edit @q} contents={@contents}/>
     </header>
     <main>
       <div>
-        <ByName entries={@request.named}/>
+        <ByName entries={@contents.named()}/>
         if @searched is some(query) {
-          if @request.is_mistaken() { <StillShowing query={query}/> }
-          if @request.is_name() { <AlsoVariable query={query}/> }
+          if @contents is :unfinished(_) { <StillShowing query={query}/> }
+          if @contents is :name_and_variable(_, _) { <AlsoVariable query={query}/> }
           <Matches
             typed={@q}
             query={query}
-            is_name={@request.is_name()}
+            is_name={@contents is :name_and_variable(_, _)}
             cautions={@cautions}
             ticks={edit @only}
             shows_narrower={edit @narrower}

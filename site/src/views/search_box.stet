@@ -2,7 +2,7 @@
 import icons { Icon }
 import widgets/shortcuts
 import ../rules/english
-import ../rules/lookup { Request }
+import ../rules/field { Contents }
 import ../rules/signature { Mistake }
 
 const examples: List<(Text, Text)> = [
@@ -14,7 +14,7 @@ const examples: List<(Text, Text)> = [
   ("titles, by two functions", "[Paper] -> [Text]"),
 ]
 
-pub view SearchBox(edit text: Text, request: Request) {
+pub view SearchBox(edit text: Text, contents: Contents) {
   <search>
     <div class="field">
       <Icon name={icons.search}/>
@@ -23,7 +23,7 @@ pub view SearchBox(edit text: Text, request: Request) {
         aria-label="Type signature"
         aria-keyshortcuts="/"
         aria-describedby="reading"
-        aria-invalid={request.is_mistaken()}
+        aria-invalid={contents.is_mistaken()}
         placeholder="what it takes -> what it returns"
         autocomplete="off"
         autocapitalize="none"
@@ -45,12 +45,15 @@ pub view SearchBox(edit text: Text, request: Request) {
       }
     </div>
     <p id="reading">
-      match request.reading {
-        _
-          if request.is_name() => "The name of {request.named.size.with_noun("function", "functions")}."
-        :blank => "Type what the function takes, an arrow, and what it returns."
-        :mistaken(mistake) => <Complaint mistake={mistake}/>
-        :understood(query) => "{english.reading(query)}"
+      match contents {
+        :empty => "Type what the function takes, an arrow, and what it returns."
+        :signature(query) => "{english.reading(query)}"
+        :name(named)
+          | :name_and_variable(
+            named, _,
+          ) => "The name of {named.size.with_noun("function", "functions")}."
+        :wrong_name(name) => <Complaint mistake={no_function_called(name)}/>
+        :unfinished(mistake) => <Complaint mistake={mistake}/>
       }
     </p>
     <nav aria-label="Examples">
@@ -64,6 +67,10 @@ pub view SearchBox(edit text: Text, request: Request) {
       <a href="/?q=">"Browse the library"</a>
     </nav>
   </search>
+}
+
+fn no_function_called(name: Str) -> Mistake {
+  Mistake { message: "No function has that name.", before: "", blamed: name, after: "" }
 }
 
 view Complaint(mistake: Mistake) {

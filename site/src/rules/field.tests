@@ -4,7 +4,7 @@ import ./spelling
 import ./vocabulary { Known }
 
 fn names_for(typed: Str) -> List<Text> {
-  named_by(typed, library.entries).map(entry => entry.full_name())
+  contents_of(typed, library.entries).named().map(entry => entry.full_name())
 }
 
 test "every function is found with its module and without, whatever the capitals and spaces" {
@@ -66,20 +66,16 @@ test "all of the field has to be all of a name" {
 test "every function's link is a search that lists it as exact" {
   set_time_limit(120s)
   for entry in library.entries {
-    request = request_of(spelling.search_for(entry.type), library.entries)
-    :understood(query) = request.reading else panic("{entry.full_name()}'s link can't be read")
-    expect not request.is_name()
+    :signature(query) = contents_of(spelling.search_for(entry.type), library.entries)
+      else panic("{entry.full_name()}'s link isn't just a signature")
     expect search(query.type, library.entries)
       .any(fit => fit.entry == entry and fit.group() == :exact)
   }
 }
 
-const no_such_name = "No function has that name."
-
 test "a dotted name that no function has is blamed whole, however long it is" {
   name = each("List.head", "Map.foo", "a.b", "Ünï.x_1'", "List.unzip.unzip", "{"A.".repeat(5000)}b")
-  expect request_of(" {name}\u{a0}", library.entries).reading
-    == :mistaken(Mistake { message: no_such_name, before: "", blamed: name, after: "" })
+  expect contents_of(" {name}\u{a0}", library.entries) == :wrong_name(name)
 }
 
 test "other text with a dot in it is read as a signature is" {
@@ -100,6 +96,9 @@ test "other text with a dot in it is read as a signature is" {
     "f :: List.head",
     "Map",
   )
-  expect request_of(typed, library.entries)
-    == Request { named: [], reading: signature.reading_of(typed) }
+  expect contents_of(typed, library.entries) == match signature.reading_of(typed) {
+    :blank => Contents.empty
+    :mistaken(mistake) => :unfinished(mistake)
+    :understood(parsed) => :signature(parsed)
+  }
 }
