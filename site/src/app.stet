@@ -1,4 +1,3 @@
-import extra/data_table { Query }
 import widgets/shortcuts
 import widgets/toasts
 import ./rules/advice
@@ -7,6 +6,7 @@ import ./rules/library
 import ./rules/showing
 import ./rules/signature { Signature }
 import ./rules/spelling
+import ./table_place
 import ./views/catalog { Catalog }
 import ./views/matches { Cautions, Matches }
 import ./views/notation { Notation }
@@ -18,17 +18,11 @@ import ./views/type_text { TypeText }
 const opening_query = "[(Text, Float)] -> ([Text], [Float])"
 
 // The address holds the signature or name, the ticked facets and whether narrower functions show.
-// The rest is the library's table, for as long as that shows, so that Back brings it as it was.
+// table_place.stet keeps the library's table there too.
 view Page(
   edit q: Text = opening_query,
   edit only: Text = "",
   edit narrower: Bool = false,
-  edit search: Text = "",
-  edit filter: Text = "",
-  edit sort: Text = "",
-  edit page: Int = 1,
-  edit page_size: Int = 25,
-  edit columns: Text = "",
   edit browsing: Bool = false,
 ) at "/" {
   live contents = field.contents_of(@q, library.entries)
@@ -47,24 +41,12 @@ view Page(
   }
 
   live shows_library = @searched is none and @contents is not :name(_)
-  live table_query = Query {
-    search: @search,
-    filter: @filter,
-    sort: @sort,
-    page: @page,
-    page_size: @page_size,
-  }
-
-  fn show_in_table(query: Query) { (@search, @filter, @sort, @page, @page_size) = query.parts() }
 
   task follow_library {
     restart on @contents, @browsing
 
     @browsing = @shows_library and @contents is :unfinished(_)
-    if not @shows_library {
-      show_in_table(Query {})
-      @columns = ""
-    }
+    if not @shows_library { table_place.move_to(table_place.fresh) }
   }
 
   var listener = shortcuts.Listener()
@@ -95,11 +77,7 @@ view Page(
         } else if @shows_library {
           <div class="stack">
             <Cautions cautions={@cautions}/>
-            <Catalog
-              query={@table_query}
-              chosen_columns={edit @columns}
-              on.query={show_in_table(value)}
-            />
+            <Catalog/>
           </div>
         }
       </div>

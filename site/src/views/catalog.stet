@@ -1,8 +1,9 @@
 // The whole library, for when the field is empty. Each type is a link that searches for it.
 import fields
-import extra/data_table { Query }
+import extra/data_table
 import ../rules/library
 import ../rules/spelling
+import ../table_place { TablePlace }
 import ./type_text { TypeText }
 
 // `drawn` is the type as the table shows it, and `signature` is how she'd type it.
@@ -29,7 +30,8 @@ fn listing(position: Int) -> Listing {
   }
 }
 
-pub view Catalog(query: Query, edit chosen_columns: Text, on.query: Query) {
+pub view Catalog() {
+  live place = table_place.current
   live listings = List.filled_by(library.entries.size, position => listing(position))
   live columns = [
     data_table.column("name", "Function"),
@@ -42,22 +44,22 @@ pub view Catalog(query: Query, edit chosen_columns: Text, on.query: Query) {
     @listings,
     row => row.name,
     @columns,
-    query,
+    @place.query,
     choices: @choices,
-    on.query: on.query(value),
+    on.query: table_place.move_to(TablePlace { ..@place, query: value }),
   )
 
-  // The columns aren't part of a Query, so they're copied each way.
-  task restore_columns {
-    restart on @chosen_columns
+  // The data table has no handler for its columns, as it has for its query, so these stand in.
+  task show_columns {
+    restart on @place.columns
 
-    @choices.restore(@chosen_columns)
+    @choices.restore(@place.columns)
   }
 
-  task save_columns {
+  task keep_columns {
     restart on @choices.saved
 
-    @chosen_columns = @choices.saved
+    table_place.move_to(TablePlace { ..@place, columns: @choices.saved })
   }
 
   <section class="stack">
