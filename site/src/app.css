@@ -5,11 +5,6 @@ h1 { margin: 0; color: inherit; font-size: clamp(1.6rem, 4vw, 2rem); font-weight
 hgroup p { margin: 0; color: #b9c4dc }
 
 main { display: grid; grid-template-columns: minmax(0, 1fr) 15rem; align-items: start; gap: 2rem; padding-block: 1.7rem 4rem }
-/* Its first line sits in the margin, so that the results seldom jump as it comes and goes. */
-#still-showing { margin: -1.45rem 0 0.05rem; font-size: 0.85rem; line-height: 1.4rem }
-#still-showing :global(code) { line-height: 1 }
-#still-showing + :global(*) { opacity: 0.65 }
-#also-variable { margin: 1.7rem 0 0.6rem; padding-top: 1rem; border-top: 1px solid var(--border) }
 
 @media (width < 66rem) {
   main { grid-template-columns: minmax(0, 1fr) }

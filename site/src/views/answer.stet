@@ -1,0 +1,68 @@
+// All that's below the search box: the functions that she named, and then results or the library.
+import ../rules/advice
+import ../rules/field { Contents }
+import ../rules/showing
+import ../rules/signature { Signature }
+import ../rules/spelling
+import ../table_place
+import ./catalog { Catalog }
+import ./matches { Cautions, Matches }
+import ./results { ByName }
+import ./type_text { TypeText }
+
+pub view Answer(
+  typed: Str,
+  contents: Contents,
+  edit ticks: Text,
+  edit shows_narrower: Bool,
+  edit is_browsing: Bool,
+) {
+  var last_whole: Signature? = none
+  live shown = showing.decide(contents, @last_whole, @is_browsing)
+
+  task remember {
+    restart on contents, @is_browsing
+
+    (@last_whole, @is_browsing) = (@shown.last_whole, @shown.is_browsing)
+    if @shown.below != :library { table_place.move_to(table_place.fresh) }
+  }
+
+  <div>
+    <ByName entries={contents.named()}/>
+    match @shown.below {
+      :results(query) => {
+        is_name = contents is :name_and_variable(_, _)
+        if contents is :unfinished(_) { <StillShowing query={query}/> }
+        if is_name { <AlsoVariable query={query}/> }
+        <Matches
+          typed={typed}
+          query={query}
+          is_name={is_name}
+          cautions={advice.cautions(typed, query)}
+          ticks={edit @ticks}
+          shows_narrower={edit @shows_narrower}
+        />
+      }
+      :library => <div class="stack">
+        <Cautions cautions={advice.cautions(typed, none)}/>
+        <Catalog/>
+      </div>
+      :nothing => {}
+    }
+  </div>
+}
+
+view AlsoVariable(query: Signature) {
+  <p id="also-variable" class="muted">
+    "As a type, "
+    <TypeText whole={query.type} names={spelling.names_as_typed(query)}/>
+    " is a variable."
+  </p>
+}
+
+view StillShowing(query: Signature) {
+  <p id="still-showing" class="muted">
+    "Still showing the results for "
+    <TypeText whole={query.type} names={spelling.names_as_typed(query)}/>
+  </p>
+}
