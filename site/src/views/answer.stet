@@ -1,6 +1,7 @@
 // All that's below the search box: the functions that she named, and then results or the library.
 import ../rules/advice
 import ../rules/field { Contents }
+import ../rules/library { Entry }
 import ../rules/showing
 import ../rules/signature { Signature }
 import ../rules/spelling
@@ -9,6 +10,7 @@ import ./catalog { Catalog }
 import ./matches { Cautions, Matches }
 import ./results { ByName }
 import ./type_text { TypeText }
+import ./working { Working }
 
 pub view Answer(
   typed: Str,
@@ -27,6 +29,15 @@ pub view Answer(
     if @shown.below != :library { table_place.move_to(table_place.fresh) }
   }
 
+  var explained: Entry? = none
+
+  // The steps cover the field, but Back and Forward can still change it.
+  task close_steps {
+    restart on typed, @shown.below
+
+    @explained = none
+  }
+
   <div>
     <ByName entries={contents.named()}/>
     match @shown.below {
@@ -35,13 +46,16 @@ pub view Answer(
         if contents is :unfinished(_) { <StillShowing query={query}/> }
         if is_name { <AlsoVariable query={query}/> }
         <Matches
-          typed={typed}
           query={query}
           is_name={is_name}
           cautions={advice.cautions(typed, query)}
           ticks={edit @ticks}
           shows_narrower={edit @shows_narrower}
+          on.explain={@explained = value}
         />
+        if @explained is some(entry) {
+          <Working query={query} entry={entry} on.close={@explained = none}/>
+        }
       }
       :library => <div class="stack">
         <Cautions cautions={advice.cautions(typed, none)}/>

@@ -8,18 +8,16 @@ import ../rules/signature { Signature }
 import ./nearby { Nearby }
 import ./results { Recipes, Results }
 import ./why_not { WhyNot }
-import ./working { Working }
 
 // If her signature is also a function's name, she has found something, even if nothing fits it.
 pub view Matches(
-  typed: Str,
   query: Signature,
   is_name: Bool,
   cautions: [Text],
   edit ticks: Text,
   edit shows_narrower: Bool,
+  on.explain: Entry,
 ) {
-  var explained: Entry? = none
   live unified = search(query.type, library.entries)
   live found = if @shows_narrower { @unified } else { facets.without_narrower(@unified) }
   live recipes = pairing.find(query.type, library.entries, @unified)
@@ -28,13 +26,6 @@ pub view Matches(
   live shown_recipes = @filters.keep_recipes(@recipes)
   live narrower_count = @unified.count(fit => fit.group() == :narrower)
   live nearby = advice.suggestions(query, @found.map(fit => fit.entry.full_name()))
-
-  // The steps cover the field, but Back and Forward can still change it.
-  task close_steps {
-    restart on typed, query
-
-    @explained = none
-  }
 
   <div class="matches">
     <div class="facets" tabindex="-1">
@@ -68,7 +59,7 @@ pub view Matches(
           <p class="nothing">"The filters hide everything that fits."</p>
         }
       }
-      <Results query={query} shown={@shown} on.explain={@explained = value}/>
+      <Results query={query} shown={@shown} on.explain={on.explain(value)}/>
       if @narrower_count > 0 {
         <p class="narrower">
           "{@narrower_count.with_noun("function fits", "functions fit")} only if your own variables are replaced. "
@@ -79,12 +70,9 @@ pub view Matches(
       }
       <Recipes key={query} query={query} shown={@shown_recipes}/>
       <Nearby suggestions={@nearby}/>
-      <WhyNot on.pick={@explained = value}/>
+      <WhyNot on.pick={on.explain(value)}/>
     </div>
   </div>
-  if @explained is some(entry) {
-    <Working query={query} entry={entry} on.close={@explained = none}/>
-  }
 }
 
 pub view Cautions(cautions: [Text]) {
