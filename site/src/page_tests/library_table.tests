@@ -72,3 +72,23 @@ test "the table keeps its page below a mistake or a wrong name, and loses it to 
   tab.click("Clear the signature")
   expect tab.is_visible("1–25 of 235")
 }
+
+test "a page or a page size that's no number is ignored" {
+  tab = open_tab("/?q=&{each("page", "page_size")}={each("", "abc", "3.0", "9".repeat(30))}")
+  expect tab.is_visible("1–25 of 235")
+}
+
+test "the table adds only what she changed to the address, and leaves the rest of it" {
+  tab = open_tab("/?q=&from=notes#notation")
+  tab.click("Page 2")
+  expect tab.address() == "/?q=&from=notes&page=2#notation"
+  tab.click("Page 1")
+  expect tab.address() == "/?q=&from=notes#notation"
+}
+
+test "the table can be searched for any text, even below one that a link can't hold" {
+  tab = open_tab("/?q=\\")
+  tab.paste(css(table_search), "a&b=c #%\\+")
+  tab.reload()
+  expect tab.value(field) == "\\" and tab.value(css(table_search)) == "a&b=c #%\\+"
+}
