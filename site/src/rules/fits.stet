@@ -20,20 +20,21 @@ pub table Adjustment | label: Str {
 // can't do all that she asked.
 pub type Group = exact | general | rearranged | narrower
 
-// `wanted` is her type, after the arrangement if there is one.
+// `wanted` is her type, after the arrangement if there is one. The replacements are unification's,
+// to be made one after another.
 pub type Fit {
   pub readonly entry: Entry,
   pub readonly arrangement: Arrangement?,
   pub readonly wanted: Type,
-  pub readonly steps: List<Replacement>,
+  pub readonly replacements: List<Replacement>,
   pub readonly adjustments: List<Adjustment>,
 }
   // A variable stands for one type throughout a match, and never for a type that contains it.
-  claim solves(@steps, @wanted, @entry.type) and has_no_cycle(@steps)
+  claim solves(@replacements, @wanted, @entry.type) and has_no_cycle(@replacements)
   // She's always told if one of her own variables had to be replaced.
-  claim @adjustments.has(:narrowed) or keeps_her_variables(@steps)
+  claim @adjustments.has(:narrowed) or keeps_her_variables(@replacements)
   // So is she if the function's variables are more than renamed, or anything is rearranged.
-  claim @adjustments.has(:specialized) == not only_renames(@steps, @entry.type)
+  claim @adjustments.has(:specialized) == not only_renames(@replacements, @entry.type)
   claim moves_values(@adjustments) == (@arrangement is not none)
   // That one is for recipes.
   claim not @adjustments.has(:combined)
@@ -60,8 +61,13 @@ pub fn best(query: Type, entry: Entry) -> Fit? {
   }
 
   // A function is called exact or more general only if its type is.
-  claim if result is some(fit) and fit.group() == :exact { is_exact(fit.steps, query, entry.type) }
-  claim if result is some(fit) and fit.group() == :general { covers(fit.steps, query, entry.type) }
+  claim if result is some(fit) and fit.group() == :exact {
+    is_exact(fit.replacements, query, entry.type)
+  }
+
+  claim if result is some(fit) and fit.group() == :general {
+    covers(fit.replacements, query, entry.type)
+  }
 
   // And it's never put in a lower group, if any replacements would earn it one of those.
   claim every solution: List<Replacement> {
@@ -139,38 +145,38 @@ fn attempt(wanted: Type, entry: Entry, arrangement: read Arrangement?) -> Fit? {
 
   prove every solution: List<Replacement> {
     if solves(solution, wanted, entry.type) and only_renames(solution, entry.type) {
-      only_renames(found.steps, entry.type)
+      only_renames(found.replacements, entry.type)
     }
   } by {
-    meanings.specializing_is_forced(found.steps, solution, entry.type)
+    meanings.specializing_is_forced(found.replacements, solution, entry.type)
   }
 
   prove every solution: List<Replacement> {
     if covers(solution, wanted, entry.type) {
-      every step in found.steps { step.variable.owner != :person }
+      every replacement in found.replacements { replacement.variable.owner != :person }
     }
   } by {
     // The prover can do without this, but it's the reason.
-    meanings.narrowing_is_forced(found.steps, solution)
+    meanings.narrowing_is_forced(found.replacements, solution)
   }
 
   var adjustments = List<Adjustment>()
-  if specializes(found.steps, entry.type) { adjustments.push(:specialized) }
+  if specializes(found.replacements, entry.type) { adjustments.push(:specialized) }
   if arrangement is some(way) { adjustments.append(adjustments_for(way)) }
 
-  if found.steps.any(step => step.variable.owner == :person) {
+  if found.replacements.any(replacement => replacement.variable.owner == :person) {
     adjustments.push(:narrowed)
   } else {
     prove every variable: Variable {
       if variable.owner == :person {
-        applied(:variable(variable), found.steps) == :variable(variable)
+        applied(:variable(variable), found.replacements) == :variable(variable)
       }
     } by {
-      lemmas.unnamed_is_kept(variable, found.steps)
+      lemmas.unnamed_is_kept(variable, found.replacements)
     }
   }
 
-  Fit { entry, arrangement, wanted, steps: found.steps, adjustments }
+  Fit { entry, arrangement, wanted, replacements: found.replacements, adjustments }
 }
 
 pub fn adjustments_for(way: Arrangement) -> List<Adjustment> {
@@ -182,10 +188,10 @@ pub fn adjustments_for(way: Arrangement) -> List<Adjustment> {
 }
 
 // Giving each variable a different variable only renames them. Anything else specializes the type.
-fn specializes(steps: [Replacement], offered: Type) -> Bool {
-  claim result == not only_renames(steps, offered)
+fn specializes(replacements: [Replacement], offered: Type) -> Bool {
+  claim result == not only_renames(replacements, offered)
 
-  values = offered.variables().map(variable => apply(:variable(variable), steps))
+  values = offered.variables().map(variable => apply(:variable(variable), replacements))
   values.any(value => value is :built(_, _) or values.count(other => other == value) > 1)
 }
 
@@ -200,21 +206,21 @@ pub fn Fit.group(self) -> Group {
 }
 
 // What each variable stands for in the end, with the function's first.
-pub fn Fit.replacements(self) -> List<Replacement> {
+pub fn Fit.shown_replacements(self) -> List<Replacement> {
   claim every shown in result {
-    shown.value == applied(:variable(shown.variable), @steps)
+    shown.value == applied(:variable(shown.variable), @replacements)
       and not occurs(shown.variable, shown.value)
   }
 
   // None is left out, so those that are shown are enough to make the two types the same.
-  claim filled_in(@wanted, result) == applied(@wanted, @steps)
+  claim filled_in(@wanted, result) == applied(@wanted, @replacements)
   claim filled_in(@entry.type, result) == filled_in(@wanted, result)
 
   found = (@entry.type.variables() + @wanted.variables().sorted_by(variable => variable.number))
-    .map(variable => Replacement { variable, value: apply(:variable(variable), @steps) })
+    .map(variable => Replacement { variable, value: apply(:variable(variable), @replacements) })
     .filter(replacement => replacement.value != :variable(replacement.variable))
-  proof lemmas.variables_decide_the_whole(@wanted, found, @steps)
-  proof lemmas.variables_decide_the_whole(@entry.type, found, @steps)
+  proof lemmas.variables_decide_the_whole(@wanted, found, @replacements)
+  proof lemmas.variables_decide_the_whole(@entry.type, found, @replacements)
   found
 }
 
@@ -222,7 +228,7 @@ pub fn Fit.replacements(self) -> List<Replacement> {
 pub fn Fit.shown_arrangement(self) -> Arrangement? {
   var way = try @arrangement
   for at in 0..way.values.size {
-    if way.is_added(at) { way.values[at] = apply(way.values[at], @steps) }
+    if way.is_added(at) { way.values[at] = apply(way.values[at], @replacements) }
   }
 
   way
@@ -239,7 +245,7 @@ pub fn Fit.rank(self) -> (Int, Int, Int, Int) {
   }
 
   claim result.1 == @adjustments.size
-  claim result.2 == @replacements()
+  claim result.2 == @shown_replacements()
     .sum(shown => if shown.variable.owner == :blank { 0 } else { weight(shown.value) })
   claim result.3
     == if @arrangement is some(way) {
@@ -248,7 +254,7 @@ pub fn Fit.rank(self) -> (Int, Int, Int, Int) {
       0
     }
 
-  size = replaced_size(@replacements())
+  size = replaced_size(@shown_replacements())
   (Int(@group()), @adjustments.size, size, @arrangement?.movement() else 0)
 }
 

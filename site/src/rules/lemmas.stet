@@ -25,18 +25,20 @@ pub spec fn solves(solution: [Replacement], left: Type, right: Type) -> Bool {
   applied(left, solution) == applied(right, solution)
 }
 
-// The solution already treats each step's variable and value as one type.
-pub spec fn respects(solution: [Replacement], steps: [Replacement]) -> Bool {
-  every step in steps { solves(solution, :variable(step.variable), step.value) }
+// The solution already treats each replacement's variable and value as one type.
+pub spec fn respects(solution: [Replacement], replacements: [Replacement]) -> Bool {
+  every replacement in replacements {
+    solves(solution, :variable(replacement.variable), replacement.value)
+  }
 }
 
-pub proof fn absent_changes_nothing(whole: Type, step: Replacement) {
-  require not occurs(step.variable, whole)
-  claim replaced(whole, step) == whole
+pub proof fn absent_changes_nothing(whole: Type, replacement: Replacement) {
+  require not occurs(replacement.variable, whole)
+  claim replaced(whole, replacement) == whole
 
   if whole is :built(_, parts) {
-    prove every part in parts { replaced(part, step) == part } by {
-      absent_changes_nothing(part, step)
+    prove every part in parts { replaced(part, replacement) == part } by {
+      absent_changes_nothing(part, replacement)
     }
   }
 }
@@ -47,39 +49,45 @@ pub proof fn applies_in_turn(whole: Type, first: [Replacement], second: [Replace
   if second.size > 0 { applies_in_turn(whole, first, second[..second.size - 1]) }
 }
 
-pub proof fn applies_to_parts(former: Former, parts: List<Type>, steps: [Replacement]) {
-  claim applied(:built(former, parts), steps)
-    == :built(former, parts.map(part => applied(part, steps)))
+pub proof fn applies_to_parts(former: Former, parts: List<Type>, replacements: [Replacement]) {
+  claim applied(:built(former, parts), replacements)
+    == :built(former, parts.map(part => applied(part, replacements)))
 
-  if steps.size > 0 { applies_to_parts(former, parts, steps[..steps.size - 1]) }
-}
-
-pub proof fn respected_steps_change_nothing(
-  whole: Type,
-  steps: [Replacement],
-  solution: [Replacement],
-) {
-  require respects(solution, steps)
-  claim solves(solution, applied(whole, steps), whole)
-
-  if steps.last() is some(last) {
-    earlier = steps[..steps.size - 1]
-    respected_steps_change_nothing(whole, earlier, solution)
-    respected_step_changes_nothing(applied(whole, earlier), last, solution)
+  if replacements.size > 0 {
+    applies_to_parts(former, parts, replacements[..replacements.size - 1])
   }
 }
 
-proof fn respected_step_changes_nothing(whole: Type, step: Replacement, solution: [Replacement]) {
-  require solves(solution, :variable(step.variable), step.value)
-  claim solves(solution, replaced(whole, step), whole)
+pub proof fn respected_replacements_change_nothing(
+  whole: Type,
+  replacements: [Replacement],
+  solution: [Replacement],
+) {
+  require respects(solution, replacements)
+  claim solves(solution, applied(whole, replacements), whole)
+
+  if replacements.last() is some(last) {
+    earlier = replacements[..replacements.size - 1]
+    respected_replacements_change_nothing(whole, earlier, solution)
+    respected_replacement_changes_nothing(applied(whole, earlier), last, solution)
+  }
+}
+
+proof fn respected_replacement_changes_nothing(
+  whole: Type,
+  replacement: Replacement,
+  solution: [Replacement],
+) {
+  require solves(solution, :variable(replacement.variable), replacement.value)
+  claim solves(solution, replaced(whole, replacement), whole)
 
   if whole is :built(former, parts) {
-    prove every part in parts { solves(solution, replaced(part, step), part) } by {
-      respected_step_changes_nothing(part, step, solution)
+    prove every part in parts { solves(solution, replaced(part, replacement), part) } by {
+      respected_replacement_changes_nothing(part, replacement, solution)
     }
 
     applies_to_parts(former, parts, solution)
-    applies_to_parts(former, parts.map(part => replaced(part, step)), solution)
+    applies_to_parts(former, parts.map(part => replaced(part, replacement)), solution)
   }
 }
 
@@ -97,50 +105,58 @@ pub proof fn outweighs_its_variable(whole: Type, variable: Variable, solution: [
 }
 
 // Each variable is either left alone, or stands for a type that it doesn't appear in.
-pub spec fn has_no_cycle(steps: [Replacement]) -> Bool {
+pub spec fn has_no_cycle(replacements: [Replacement]) -> Bool {
   every variable: Variable {
-    value = applied(:variable(variable), steps)
+    value = applied(:variable(variable), replacements)
     value == :variable(variable) or not occurs(variable, value)
   }
 }
 
-// Steps that respect themselves do nothing the second time, but a cycle would go on growing.
-pub proof fn rules_out_cycles(steps: [Replacement]) {
-  require respects(steps, steps)
-  claim has_no_cycle(steps)
+// Replacements that respect themselves do nothing the second time, but a cycle would go on growing.
+pub proof fn rules_out_cycles(replacements: [Replacement]) {
+  require respects(replacements, replacements)
+  claim has_no_cycle(replacements)
 
   prove every variable: Variable {
-    value = applied(:variable(variable), steps)
+    value = applied(:variable(variable), replacements)
     value == :variable(variable) or not occurs(variable, value)
   } by {
-    respected_steps_change_nothing(:variable(variable), steps, steps)
-    if occurs(variable, applied(:variable(variable), steps)) {
-      outweighs_its_variable(applied(:variable(variable), steps), variable, steps)
+    respected_replacements_change_nothing(:variable(variable), replacements, replacements)
+    if occurs(variable, applied(:variable(variable), replacements)) {
+      outweighs_its_variable(applied(:variable(variable), replacements), variable, replacements)
     }
   }
 }
 
-pub proof fn unnamed_is_kept(variable: Variable, steps: [Replacement]) {
-  require every step in steps { step.variable != variable }
-  claim applied(:variable(variable), steps) == :variable(variable)
+pub proof fn unnamed_is_kept(variable: Variable, replacements: [Replacement]) {
+  require every replacement in replacements { replacement.variable != variable }
+  claim applied(:variable(variable), replacements) == :variable(variable)
 }
 
-pub proof fn variables_decide_the_whole(whole: Type, shown: [Replacement], steps: [Replacement]) {
-  require every each in shown { each.value == applied(:variable(each.variable), steps) }
+pub proof fn variables_decide_the_whole(
+  whole: Type,
+  shown: [Replacement],
+  replacements: [Replacement],
+) {
+  require every each in shown {
+    each.value == applied(:variable(each.variable), replacements)
+  }
+
   require every variable: Variable {
-    if occurs(variable, whole) and applied(:variable(variable), steps) != :variable(variable) {
+    if occurs(variable, whole)
+        and applied(:variable(variable), replacements) != :variable(variable) {
       any each in shown { each.variable == variable }
     }
   }
 
-  claim filled_in(whole, shown) == applied(whole, steps)
+  claim filled_in(whole, shown) == applied(whole, replacements)
 
   if whole is :built(former, parts) {
-    prove every part in parts { filled_in(part, shown) == applied(part, steps) } by {
-      variables_decide_the_whole(part, shown, steps)
+    prove every part in parts { filled_in(part, shown) == applied(part, replacements) } by {
+      variables_decide_the_whole(part, shown, replacements)
     }
 
-    applies_to_parts(former, parts, steps)
+    applies_to_parts(former, parts, replacements)
   }
 }
 

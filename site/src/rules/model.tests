@@ -67,8 +67,8 @@ fn expect_among(fit: Fit, closest: [plain.Match]) {
   })
 
   // She can check the match by hand, from just the replacements that she's shown.
-  shown = Map.of(fit.replacements(), each => (each.variable, each.value))
-  expect shown.size == fit.replacements().size
+  shown = Map.of(fit.shown_replacements(), each => (each.variable, each.value))
+  expect shown.size == fit.shown_replacements().size
   expect plain.filled(fit.wanted, shown) == plain.filled(fit.entry.type, shown)
 }
 

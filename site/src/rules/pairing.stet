@@ -109,7 +109,7 @@ fn openings_of(query: Type, outer: Type) -> List<Opening> {
     found = unify(for_outer, outer)
     if found.conflict is not none { return none }
     argument_count = call.inside.size + call.place(outer).arguments().size
-    Opening { call, type: apply(for_inner, found.steps), argument_count }
+    Opening { call, type: apply(for_inner, found.replacements), argument_count }
   })
 }
 

@@ -31,8 +31,9 @@ fn expect_agreement(typed: Str, entries: [Entry]) {
 
 // Works from just what's on the card: the line, the two types, the replacements and what's passed.
 fn expect_her_type(query: signature.Signature, recipe: Recipe) {
-  shown = Map.of(recipe.replacements, each => (each.variable, each.value))
-  expect shown.size == recipe.replacements.size and shown.keys().all(each => each.owner != :person)
+  shown = Map.of(recipe.shown_replacements, each => (each.variable, each.value))
+  expect shown.size == recipe.shown_replacements.size
+    and shown.keys().all(each => each.owner != :person)
   expect shown.values().all(value => value.variables().all(each => not shown.has(each)))
   names = spelling.names_for_recipe(query, recipe)
   expect Set.of(names.values()).size == names.size and shown.keys().all(each => names.has(each))
@@ -96,8 +97,8 @@ test "the recipes for loose signatures are the plain version's" {
 fn partner(outer: Entry, place: u8, start: u8) -> (Entry, Type)? {
   count = outer.type.arguments().size
   if count == 0 { return none }
-  for step in 0..library.entries.size {
-    inner = library.entries[(Int(start) + step) % library.entries.size]
+  for offset in 0..library.entries.size {
+    inner = library.entries[(Int(start) + offset) % library.entries.size]
     if plain.joined(outer.type, Int(place) % count, inner.type) is some(together) {
       return (inner, together)
     }

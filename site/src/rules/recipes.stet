@@ -31,24 +31,24 @@ pub type Recipe {
   pub readonly outer: Entry,
   pub readonly inner: Entry,
   pub readonly call: Call,
-  pub readonly replacements: List<Replacement>,
+  pub readonly shown_replacements: List<Replacement>,
   pub readonly passed: Type,
 }
   claim uses_each_once(@call, @query.arguments().size)
   // With the replacements that she's shown, the inner function takes what it's given, and makes
   // what's passed. The outer takes that among her other arguments, and returns her result.
-  claim filled_in(set_apart(@inner.type), @replacements)
-    == curried(types_at(@call.inside, @query, @replacements), @passed)
-  claim filled_in(@outer.type, @replacements) == curried(
-    types_at(@call.before, @query, @replacements)
+  claim filled_in(set_apart(@inner.type), @shown_replacements)
+    == curried(types_at(@call.inside, @query, @shown_replacements), @passed)
+  claim filled_in(@outer.type, @shown_replacements) == curried(
+    types_at(@call.before, @query, @shown_replacements)
       + [@passed]
-      + types_at(@call.after, @query, @replacements),
-    filled_in(@query.returned(), @replacements),
+      + types_at(@call.after, @query, @shown_replacements),
+    filled_in(@query.returned(), @shown_replacements),
   )
   // Her variables are never replaced. Any other stands for one type, which doesn't contain it.
-  claim every shown in @replacements {
+  claim every shown in @shown_replacements {
     shown.variable.owner != :person
-      and filled_in(:variable(shown.variable), @replacements) == shown.value
+      and filled_in(:variable(shown.variable), @shown_replacements) == shown.value
       and not occurs(shown.variable, shown.value)
   }
 
@@ -99,48 +99,52 @@ pub fn attempt(query: Type, outer: Entry, inner: Entry, call: Call) -> Recipe? {
   wanted: Type = :built(:tuple, [for_outer, for_inner])
   offered: Type = :built(:tuple, [outer.type, set_apart(inner.type)])
   found = unify(wanted, offered)
-  if found.conflict is not none or found.steps.any(step => step.variable.owner == :person) {
+  if found.conflict is not none
+      or found.replacements.any(replacement => replacement.variable.owner == :person) {
     return none
   }
 
   place = call.place(outer.type)
-  replacements = replacements_in([offered, wanted, place], found.steps)
-  passed = apply(place, found.steps)
+  shown_replacements = replacements_in([offered, wanted, place], found.replacements)
+  passed = apply(place, found.replacements)
 
   // The replacements that are shown make each function's type the one that the call needs.
-  prove filled_in(needed.0, replacements) == filled_in(outer.type, replacements)
-  prove filled_in(needed.1, replacements) == filled_in(set_apart(inner.type), replacements)
-  prove every shown in replacements { shown.variable.owner != :person } by {
-    if shown.variable.owner == :person { lemmas.unnamed_is_kept(shown.variable, found.steps) }
+  prove filled_in(needed.0, shown_replacements) == filled_in(outer.type, shown_replacements)
+  prove filled_in(needed.1, shown_replacements)
+    == filled_in(set_apart(inner.type), shown_replacements)
+  prove every shown in shown_replacements { shown.variable.owner != :person } by {
+    if shown.variable.owner == :person {
+      lemmas.unnamed_is_kept(shown.variable, found.replacements)
+    }
   }
 
   // Filling in a whole type is filling in each argument, which is how a Recipe's claims put it.
   spec hers = query.arguments()
-  proof lemmas.fills_each_argument(call.inside.map(at => hers[at]), place, replacements)
+  proof lemmas.fills_each_argument(call.inside.map(at => hers[at]), place, shown_replacements)
   proof lemmas.fills_each_argument(
     call.before.map(at => hers[at]) + [place] + call.after.map(at => hers[at]),
     query.returned(),
-    replacements,
+    shown_replacements,
   )
-  Recipe { query, outer, inner, call, replacements, passed }
+  Recipe { query, outer, inner, call, shown_replacements, passed }
 }
 
 // What each variable stands for in the end: the outer function's, the inner's and then her blanks.
-fn replacements_in(wholes: [Type], steps: [Replacement]) -> List<Replacement> {
+fn replacements_in(wholes: [Type], replacements: [Replacement]) -> List<Replacement> {
   claim every shown in result {
-    shown.value == applied(:variable(shown.variable), steps)
+    shown.value == applied(:variable(shown.variable), replacements)
       and shown.value != :variable(shown.variable)
   }
 
-  claim every whole in wholes { filled_in(whole, result) == applied(whole, steps) }
+  claim every whole in wholes { filled_in(whole, result) == applied(whole, replacements) }
 
   found = Type.built(:tuple, wholes)
     .variables()
     .sorted_by(variable => (variable.owner != :library, variable.number))
-    .map(variable => Replacement { variable, value: apply(:variable(variable), steps) })
+    .map(variable => Replacement { variable, value: apply(:variable(variable), replacements) })
     .filter(replacement => replacement.value != :variable(replacement.variable))
-  prove every whole in wholes { filled_in(whole, found) == applied(whole, steps) } by {
-    lemmas.variables_decide_the_whole(whole, found, steps)
+  prove every whole in wholes { filled_in(whole, found) == applied(whole, replacements) } by {
+    lemmas.variables_decide_the_whole(whole, found, replacements)
   }
 
   found
@@ -153,7 +157,7 @@ pub fn Recipe.rank(self) -> (Bool, Int, Int) {
     every argument in entry.type.arguments() { argument is :variable(_) }
   }
 
-  claim result.1 == @replacements.sum(shown => if shown.variable.owner == :blank {
+  claim result.1 == @shown_replacements.sum(shown => if shown.variable.owner == :blank {
     0
   } else {
     weight(shown.value)
@@ -162,7 +166,11 @@ pub fn Recipe.rank(self) -> (Bool, Int, Int) {
   claim result.2 == arrangements.crossed_pairs([@call.before, @call.inside, @call.after])
 
   movement = arrangements.crossings_in([@call.before, @call.inside, @call.after])
-  (takes_anything(@outer) or takes_anything(@inner), fits.replaced_size(@replacements), movement)
+  (
+    takes_anything(@outer) or takes_anything(@inner),
+    fits.replaced_size(@shown_replacements),
+    movement,
+  )
 }
 
 fn takes_anything(entry: Entry) -> Bool {

@@ -18,7 +18,9 @@ fn tried(
     attempt(query.type, entry(outer), entry(inner), Call { before, inside, after }) else return []
   names = spelling.names_for_recipe(query, recipe)
   [adapter.recipe_definition(recipe), spelling.text(recipe.passed, names)]
-    + recipe.replacements.map(each => "{names[each.variable]} = {spelling.text(each.value, names)}")
+    + recipe.shown_replacements.map(
+      each => "{names[each.variable]} = {spelling.text(each.value, names)}"
+    )
 }
 
 test "the inner function can be passed whole, partly given or finished" {

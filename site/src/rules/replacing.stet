@@ -12,20 +12,20 @@ pub spec fn occurs(variable: Variable, whole: Type) -> Bool {
 }
 
 // Every occurrence of the variable gets the same type.
-pub spec fn replaced(whole: Type, step: Replacement) -> Type {
+pub spec fn replaced(whole: Type, replacement: Replacement) -> Type {
   match whole {
-    :variable(variable) => if variable == step.variable { step.value } else { whole }
-    :built(former, parts) => :built(former, parts.map(part => replaced(part, step)))
+    :variable(variable) => if variable == replacement.variable { replacement.value } else { whole }
+    :built(former, parts) => :built(former, parts.map(part => replaced(part, replacement)))
   }
 }
 
-// The steps are made one after another.
-pub spec fn applied(whole: Type, steps: [Replacement]) -> Type {
-  last = steps.last() else return whole
-  replaced(applied(whole, steps[..steps.size - 1]), last)
+// The replacements are made one after another.
+pub spec fn applied(whole: Type, replacements: [Replacement]) -> Type {
+  last = replacements.last() else return whole
+  replaced(applied(whole, replacements[..replacements.size - 1]), last)
 }
 
-// The replacements are all made at once, as a person would who read them off the page.
+// Those that are shown are all made at once, as a person would who read them off the page.
 pub spec fn filled_in(whole: Type, shown: [Replacement]) -> Type {
   match whole {
     :variable(variable) => shown.first_where(each => each.variable == variable)?.value else whole
@@ -42,20 +42,24 @@ pub fn contains(whole: Type, variable: Variable) -> Bool {
   }
 }
 
-fn apply_one(whole: Type, step: Replacement) -> Type {
-  claim result == replaced(whole, step)
+fn apply_one(whole: Type, replacement: Replacement) -> Type {
+  claim result == replaced(whole, replacement)
 
   match whole {
-    :variable(variable) => if variable == step.variable { copy step.value } else { whole }
-    :built(former, parts) => :built(former, parts.map(part => apply_one(part, step)))
+    :variable(variable) => if variable == replacement.variable {
+      copy replacement.value
+    } else {
+      whole
+    }
+    :built(former, parts) => :built(former, parts.map(part => apply_one(part, replacement)))
   }
 }
 
-pub fn apply(whole: Type, steps: [Replacement]) -> Type {
-  claim result == applied(whole, steps)
+pub fn apply(whole: Type, replacements: [Replacement]) -> Type {
+  claim result == applied(whole, replacements)
 
   var changed = copy whole
-  for step in steps { changed = apply_one(changed, step) }
+  for replacement in replacements { changed = apply_one(changed, replacement) }
 
   changed
 }

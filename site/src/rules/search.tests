@@ -8,8 +8,8 @@ fn results(typed: Str) -> List<Text> {
   query = signature.parse(typed)
   search(query.type, library.entries).map(fit => {
     names = spelling.names_for_match(query, fit.wanted, fit.entry.type)
-    replacements =
-      fit.replacements().map(each => "{names[each.variable]} = {spelling.text(each.value, names)}")
+    replacements = fit.shown_replacements()
+      .map(each => "{names[each.variable]} = {spelling.text(each.value, names)}")
     adjustments = fit.adjustments.map(adjustment => adjustment.name)
     "{fit.group().name} {fit.entry.full_name()} ({adjustments.join(" ")}) {replacements.join(", ")}".trim()
   })
@@ -140,7 +140,7 @@ test "replacements that double at each variable are worked out in full" {
   query =
     signature.parse("(b,c,d,e,f,g,h,i,j,k)->(a->a,b->b,c->c,d->d,e->e,f->f,g->g,h->h,i->i,j->j)")
   [fit] = search(query.type, library.entries) else panic("only identity should unify")
-  expect fit.replacements().map(each => each.value.nested().size).max() == 4083
+  expect fit.shown_replacements().map(each => each.value.nested().size).max() == 4083
 }
 
 fn names_in(typed: Str, group: fits.Group) -> List<Text> {

@@ -29,10 +29,10 @@ pub fn Stage.focus(self) -> Int? { @columns.find_where(column => column.differs)
 
 pub fn replay(wanted: Type, offered: Type) -> List<Stage> {
   found = unify(wanted, offered)
-  var moves = found.steps.map(step => Move.replace(step))
+  var moves = found.replacements.map(replacement => Move.replace(replacement))
   moves.push(if found.conflict is some(conflict) { :stop(conflict) } else { :finish })
   List.filled_by(moves.size, done => {
-    made = found.steps[..done]
+    made = found.replacements[..done]
     columns = line_up(apply(wanted, made), apply(offered, made), :free)
     Stage { columns: near_first_difference(columns), move: moves[done] }
   })

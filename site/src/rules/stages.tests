@@ -7,8 +7,8 @@ test "each move is about the first difference, and a finish leaves none" (hers: 
   offered = signature.parse("({its.write()}, [b], a)", owner: :library).type
   for stage in replay(wanted, offered) {
     expect (stage.move == :finish) == (stage.focus() is none)
-    if stage.move is :replace(step) and stage.focus() is some(at) {
-      variable: List<Span> = [:variable(step.variable)]
+    if stage.move is :replace(replacement) and stage.focus() is some(at) {
+      variable: List<Span> = [:variable(replacement.variable)]
       expect stage.columns[at].wanted == variable or stage.columns[at].offered == variable
     }
   }
@@ -28,9 +28,10 @@ test "however large the types grow, each stage shows the difference that its mov
   all = replay(left, right)
   expect all.size == 11 and all[10].move == :finish and all[10].focus() is none
   for stage in all[..10] {
-    (:replace(step), some(at)) = (stage.move, stage.focus()) else panic("each is a replacement")
-    expect stage.columns[at].wanted == [Span.variable(step.variable)]
-    expect stage.columns[at].offered == excerpt(step.value, place: :after_name)
+    (:replace(replacement), some(at)) =
+      (stage.move, stage.focus()) else panic("each is a replacement")
+    expect stage.columns[at].wanted == [Span.variable(replacement.variable)]
+    expect stage.columns[at].offered == excerpt(replacement.value, place: :after_name)
   }
 
   expect all[8].columns.map(column => column.wanted == [ellipsis]) == [true, false, true]

@@ -6,47 +6,47 @@ import ./types { Type, Variable }
 // Two types are built differently, or a variable would have to stand for a type that contains it.
 pub type Conflict = clash(Type, Type) | cycle(Variable, Type)
 
-// The steps are in the order that they were found. If there's a conflict, they lead up to it.
-pub data Unification { steps: List<Replacement> = [], conflict: Conflict? = none }
+// The replacements are in the order that they were found, and lead up to the conflict if any.
+pub data Unification { replacements: List<Replacement> = [], conflict: Conflict? = none }
 
 pub fn unify(left: Type, right: Type) -> Unification {
   // Without a conflict, one type for each variable makes the two sides the same.
-  claim if result.conflict is none { solves(result.steps, left, right) }
+  claim if result.conflict is none { solves(result.replacements, left, right) }
 
   // And no variable stands for a type that contains it.
-  claim if result.conflict is none { has_no_cycle(result.steps) }
+  claim if result.conflict is none { has_no_cycle(result.replacements) }
 
-  // If anything could make them the same, there's no conflict, and no step is a needless guess.
+  // If anything could make them the same, there's no conflict, and nothing is replaced needlessly.
   claim every solution: List<Replacement> {
     if solves(solution, left, right) { allows(result, solution) }
   }
 
-  claim every step in result.steps { spares_hers(step) }
+  claim every replacement in result.replacements { spares_hers(replacement) }
 
   found = unify_types(left, right)
-  prove if found.conflict is none { has_no_cycle(found.steps) } by {
-    lemmas.rules_out_cycles(found.steps)
+  prove if found.conflict is none { has_no_cycle(found.replacements) } by {
+    lemmas.rules_out_cycles(found.replacements)
   }
 
   found
 }
 
 spec fn allows(found: Unification, solution: [Replacement]) -> Bool {
-  found.conflict is none and respects(solution, found.steps)
+  found.conflict is none and respects(solution, found.replacements)
 }
 
 // One of her variables never gives way to a blank or to a function's variable.
-pub spec fn spares_hers(step: Replacement) -> Bool {
-  if step.variable.owner == :person and step.value is :variable(other) {
-    other.owner == :person and other != step.variable
+pub spec fn spares_hers(replacement: Replacement) -> Bool {
+  if replacement.variable.owner == :person and replacement.value is :variable(other) {
+    other.owner == :person and other != replacement.variable
   } else {
     true
   }
 }
 
 fn unify_types(left: Type, right: Type) -> Unification {
-  claim every step in result.steps { spares_hers(step) }
-  claim if result.conflict is none { solves(result.steps, left, right) }
+  claim every replacement in result.replacements { spares_hers(replacement) }
+  claim if result.conflict is none { solves(result.replacements, left, right) }
   claim every solution: List<Replacement> {
     if solves(solution, left, right) { allows(result, solution) }
   }
@@ -61,14 +61,14 @@ fn unify_types(left: Type, right: Type) -> Unification {
     (_, :variable(variable)) => replace_with(variable, left)
     (:built(former, lefts), :built(other_former, rights)) => {
       // Two built types can be made the same just if they're built alike and their parts can be.
-      prove every steps: List<Replacement> {
-        solves(steps, left, right)
+      prove every replacements: List<Replacement> {
+        solves(replacements, left, right)
           == (former == other_former
             and lefts.size == rights.size
-            and solves_parts(steps, lefts, rights, lefts.size))
+            and solves_parts(replacements, lefts, rights, lefts.size))
       } by {
-        lemmas.applies_to_parts(former, lefts, steps)
-        lemmas.applies_to_parts(other_former, rights, steps)
+        lemmas.applies_to_parts(former, lefts, replacements)
+        lemmas.applies_to_parts(other_former, rights, replacements)
       }
 
       if former != other_former or lefts.size != rights.size {
@@ -90,11 +90,11 @@ spec fn solves_parts(solution: [Replacement], lefts: [Type], rights: [Type], cou
 fn gives_way(first: Variable, second: Variable) -> Bool { Int(first.owner) > Int(second.owner) }
 
 fn replace_with(variable: Variable, value: Type) -> Unification {
-  claim every made in result.steps {
+  claim every made in result.replacements {
     made == Replacement { variable, value } and value != :variable(variable)
   }
 
-  claim if result.conflict is none { solves(result.steps, :variable(variable), value) }
+  claim if result.conflict is none { solves(result.replacements, :variable(variable), value) }
   claim every solution: List<Replacement> {
     if solves(solution, :variable(variable), value) { allows(result, solution) }
   }
@@ -110,48 +110,50 @@ fn replace_with(variable: Variable, value: Type) -> Unification {
     return Unification { conflict: :cycle(variable, value) }
   }
 
-  step = Replacement { variable, value }
-  proof lemmas.absent_changes_nothing(value, step)
-  Unification { steps: [step] }
+  replacement = Replacement { variable, value }
+  proof lemmas.absent_changes_nothing(value, replacement)
+  Unification { replacements: [replacement] }
 }
 
 // Each pair of parts is unified with the earlier pairs' replacements already made.
 fn unify_parts(lefts: [Type], rights: [Type]) -> Unification {
   proved require lefts.size == rights.size
-  claim every step in result.steps { spares_hers(step) }
-  claim if result.conflict is none { solves_parts(result.steps, lefts, rights, lefts.size) }
+  claim every replacement in result.replacements { spares_hers(replacement) }
+  claim if result.conflict is none { solves_parts(result.replacements, lefts, rights, lefts.size) }
   claim every solution: List<Replacement> {
     if solves_parts(solution, lefts, rights, lefts.size) { allows(result, solution) }
   }
 
-  var steps = List<Replacement>()
+  var replacements = List<Replacement>()
   for at, left in lefts {
-    invariant solves_parts(steps, lefts, rights, at)
+    invariant solves_parts(replacements, lefts, rights, at)
     invariant every solution: List<Replacement> {
-      if solves_parts(solution, lefts, rights, lefts.size) { respects(solution, steps) }
+      if solves_parts(solution, lefts, rights, lefts.size) { respects(solution, replacements) }
     }
 
-    found = unify_types(apply(left, steps), apply(rights[at], steps))
+    found = unify_types(apply(left, replacements), apply(rights[at], replacements))
     prove every solution: List<Replacement> {
       if solves_parts(solution, lefts, rights, lefts.size) { allows(found, solution) }
     } by {
-      lemmas.respected_steps_change_nothing(left, steps, solution)
-      lemmas.respected_steps_change_nothing(rights[at], steps, solution)
+      lemmas.respected_replacements_change_nothing(left, replacements, solution)
+      lemmas.respected_replacements_change_nothing(rights[at], replacements, solution)
     }
 
-    // Later steps change both sides alike, so the pairs that were the same stay the same.
+    // Later replacements change both sides alike, so the pairs that were the same stay the same.
     prove every done in 0..=at {
-      if found.conflict is none { solves(steps + found.steps, lefts[done], rights[done]) }
+      if found.conflict is none {
+        solves(replacements + found.replacements, lefts[done], rights[done])
+      }
     } by {
-      lemmas.applies_in_turn(lefts[done], steps, found.steps)
+      lemmas.applies_in_turn(lefts[done], replacements, found.replacements)
 
       // The prover can find this half by itself, but the argument needs both.
-      lemmas.applies_in_turn(rights[done], steps, found.steps)
+      lemmas.applies_in_turn(rights[done], replacements, found.replacements)
     }
 
-    steps.extend(found.steps)
-    if found.conflict is some(conflict) { return Unification { steps, conflict } }
+    replacements.extend(found.replacements)
+    if found.conflict is some(conflict) { return Unification { replacements, conflict } }
   }
 
-  Unification { steps }
+  Unification { replacements }
 }

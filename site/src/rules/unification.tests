@@ -9,7 +9,7 @@ fn list_of(item: Type) -> Type { :built(:list, [item]) }
 
 test "a variable can't be two types" {
   found = unify(function([named("Int")], named("Text")), function([alpha], alpha))
-  expect found.steps == [Replacement { variable: its, value: named("Int") }]
+  expect found.replacements == [Replacement { variable: its, value: named("Int") }]
   expect found.conflict == some(Conflict.clash(named("Text"), named("Int")))
 }
 
@@ -19,8 +19,8 @@ test "a variable can't contain itself, even by way of another" {
 }
 
 test "the person's variable is kept, whichever side it's on" {
-  expect unify(a, alpha).steps == [Replacement { variable: its, value: a }]
-  expect unify(alpha, a).steps == [Replacement { variable: its, value: a }]
+  expect unify(a, alpha).replacements == [Replacement { variable: its, value: a }]
+  expect unify(alpha, a).replacements == [Replacement { variable: its, value: a }]
 }
 
 expect unify(tuple([a, a]), tuple([a, a, a])).conflict is some(:clash(_, _))

@@ -23,7 +23,7 @@ pub view Card(query: Signature, fit: Fit, on.explain) {
     <p class="offered"><TypeText whole={fit.entry.type} names={names}/></p>
     <p class="summary">{fit.entry.summary}</p>
     <footer>
-      <Replacements replacements={fit.replacements()} names={names}/>
+      <Replacements replacements={fit.shown_replacements()} names={names}/>
       <button
         class="link"
         aria-label="Show the steps for {fit.entry.full_name()}"
@@ -53,7 +53,7 @@ pub view RecipeCard(query: Signature, recipe: Recipe) {
       <span>"gets " <TypeText whole={recipe.passed} names={names}/> " from"</span>
     </p>
     <Ingredient entry={recipe.inner} offered={recipe.inner_type()} names={names}/>
-    <Replacements replacements={recipe.replacements} names={names}/>
+    <Replacements replacements={recipe.shown_replacements} names={names}/>
   </article>
 }
 

@@ -66,9 +66,9 @@ view LinedUp(stage: Stage, names: Names) {
 
 view MoveText(move: Move, names: Names) {
   match move {
-    :replace(step) => {
-      "Replace every " <TypeText whole={:variable(step.variable)} names={names}/>
-      " with " <TypeText whole={step.value} names={names}/> "."
+    :replace(replacement) => {
+      "Replace every " <TypeText whole={:variable(replacement.variable)} names={names}/>
+      " with " <TypeText whole={replacement.value} names={names}/> "."
     }
     :stop(:clash(wanted, offered)) => {
       "No replacement can make " <TypeText whole={wanted} names={names}/>
