@@ -1,5 +1,5 @@
 // All that's below the search box: the functions that she named, and then results or the library.
-import ../rules/advice
+import ../rules/cautions
 import ../rules/field { Contents }
 import ../rules/library { Entry }
 import ../rules/showing
@@ -10,7 +10,7 @@ import ./catalog { Catalog }
 import ./matches { Cautions, Matches }
 import ./results { ByName }
 import ./type_text { TypeText }
-import ./working { Working }
+import ./steps_dialog { StepsDialog }
 
 pub view Answer(
   typed: Str,
@@ -29,13 +29,13 @@ pub view Answer(
     if @shown.below != :library { table_place.move_to(table_place.fresh) }
   }
 
-  var explained: Entry? = none
+  var steps_for: Entry? = none
 
   // The steps cover the field, but Back and Forward can still change it.
   task close_steps {
     restart on typed, @shown.below
 
-    @explained = none
+    @steps_for = none
   }
 
   <div>
@@ -48,17 +48,17 @@ pub view Answer(
         <Matches
           query={query}
           is_name={is_name}
-          cautions={advice.cautions(typed, query)}
+          cautions={cautions.about(typed, query)}
           ticks={edit @ticks}
           shows_narrower={edit @shows_narrower}
-          on.explain={@explained = value}
+          on.show_steps={@steps_for = value}
         />
-        if @explained is some(entry) {
-          <Working query={query} entry={entry} on.close={@explained = none}/>
+        if @steps_for is some(entry) {
+          <StepsDialog query={query} entry={entry} on.close={@steps_for = none}/>
         }
       }
       :library => <div class="stack">
-        <Cautions cautions={advice.cautions(typed, none)}/>
+        <Cautions cautions={cautions.about(typed, none)}/>
         <Catalog/>
       </div>
       :nothing => {}

@@ -12,7 +12,7 @@ import ../rules/types { Type }
 import ./type_text { ReplacementText, TypeText }
 import ./wiring { CodeLine, Lengthening, Rearrangement }
 
-pub view Card(query: Signature, fit: Fit, on.explain) {
+pub view Card(query: Signature, fit: Fit, on.show_steps) {
   names = spelling.names_for_match(query, fit.wanted, fit.entry.type)
 
   <article class="group-{fit.group().name}">
@@ -27,7 +27,7 @@ pub view Card(query: Signature, fit: Fit, on.explain) {
       <button
         class="link"
         aria-label="Show the steps for {fit.entry.full_name()}"
-        on.click={on.explain()}
+        on.click={on.show_steps()}
       >
         "Show the steps"
       </button>

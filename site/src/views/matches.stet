@@ -1,7 +1,7 @@
 // Everything that's found for one signature, beside the facets that narrow it.
-import ../rules/advice
 import ../rules/facets { Choice, Facet, Option }
 import ../rules/library { Entry }
+import ../rules/nearby_searches
 import ../rules/pairing
 import ../rules/search { search }
 import ../rules/signature { Signature }
@@ -16,7 +16,7 @@ pub view Matches(
   cautions: [Text],
   edit ticks: Text,
   edit shows_narrower: Bool,
-  on.explain: Entry,
+  on.show_steps: Entry,
 ) {
   live unified = search(query.type, library.entries)
   live found = if @shows_narrower { @unified } else { facets.without_narrower(@unified) }
@@ -25,7 +25,7 @@ pub view Matches(
   live shown = @filters.keep(@found)
   live shown_recipes = @filters.keep_recipes(@recipes)
   live narrower_count = @unified.count(fit => fit.group() == :narrower)
-  live nearby = advice.suggestions(query, @found.map(fit => fit.entry.full_name()))
+  live nearby = nearby_searches.find(query, @found.map(fit => fit.entry.full_name()))
 
   <div class="matches">
     <div class="facets" tabindex="-1">
@@ -59,7 +59,7 @@ pub view Matches(
           <p class="nothing">"The filters hide everything that fits."</p>
         }
       }
-      <Results query={query} shown={@shown} on.explain={on.explain(value)}/>
+      <Results query={query} shown={@shown} on.show_steps={on.show_steps(value)}/>
       if @narrower_count > 0 {
         <p class="narrower">
           "{@narrower_count.with_noun("function fits", "functions fit")} only if your own variables are replaced. "
@@ -69,8 +69,8 @@ pub view Matches(
         </p>
       }
       <Recipes key={query} query={query} shown={@shown_recipes}/>
-      <Nearby suggestions={@nearby}/>
-      <WhyNot on.pick={on.explain(value)}/>
+      <Nearby searches={@nearby}/>
+      <WhyNot on.pick={on.show_steps(value)}/>
     </div>
   </div>
 }

@@ -1,16 +1,16 @@
 // Links to signatures that are close to hers, and find something that hers doesn't.
-import ../rules/advice { Suggestion }
+import ../rules/nearby_searches { NearbySearch }
 
 const max_named = 3
 
-pub view Nearby(suggestions: [Suggestion]) {
-  if suggestions.is_empty() { return }
+pub view Nearby(searches: [NearbySearch]) {
+  if searches.is_empty() { return }
   <nav aria-label="Nearby searches" id="nearby">
     <h2 class="eyebrow">"Nearby searches"</h2>
-    for suggestion in suggestions key suggestion.reason {
-      <a href="/?q={suggestion.signature}">
-        <code>{suggestion.signature}</code>
-        <span>"{suggestion.reason}: {in_short(suggestion.finds)}"</span>
+    for nearby in searches key nearby.reason {
+      <a href="/?q={nearby.signature}">
+        <code>{nearby.signature}</code>
+        <span>"{nearby.reason}: {in_short(nearby.finds)}"</span>
       </a>
     }
   </nav>

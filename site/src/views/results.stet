@@ -32,7 +32,7 @@ table meaning(group: Group) -> Str {
 }
 
 // The fits are drawn in the order that they're given, which is the order that's proved.
-pub view Results(query: Signature, shown: [Fit], on.explain: Entry) {
+pub view Results(query: Signature, shown: [Fit], on.show_steps: Entry) {
   for at, fit in shown key fit.entry.full_name() {
     group = fit.group()
     if at == 0 or shown[at - 1].group() != group {
@@ -41,7 +41,7 @@ pub view Results(query: Signature, shown: [Fit], on.explain: Entry) {
         <p>{meaning(group)}</p>
       </hgroup>
     }
-    <Card query={query} fit={fit} on.explain={on.explain(fit.entry)}/>
+    <Card query={query} fit={fit} on.show_steps={on.show_steps(fit.entry)}/>
   }
 }
 

@@ -1,4 +1,5 @@
-// Replays a unification, with the two types lined up before each step.
+// The steps that the page shows. They replay a unification, with the two types lined up before each
+// move.
 import ./replacing { Replacement, apply }
 import ./spelling { Place, Span, ellipsis, excerpt, max_spans }
 import ./types { Type }
@@ -20,21 +21,21 @@ spec fn total_width(columns: [Column]) -> Int {
 
 pub type Move = replace(Replacement) | stop(Conflict) | finish
 
-pub type Stage { pub readonly columns: List<Column>, pub readonly move: Move }
+pub type Step { pub readonly columns: List<Column>, pub readonly move: Move }
   // There may be an ellipsis at each end.
   claim total_width(@columns) <= max_spans + 2
 
 // Unification goes from left to right, so each move is about the first difference.
-pub fn Stage.focus(self) -> Int? { @columns.find_where(column => column.differs) }
+pub fn Step.focus(self) -> Int? { @columns.find_where(column => column.differs) }
 
-pub fn replay(wanted: Type, offered: Type) -> List<Stage> {
+pub fn replay(wanted: Type, offered: Type) -> List<Step> {
   found = unify(wanted, offered)
   var moves = found.replacements.map(replacement => Move.replace(replacement))
   moves.push(if found.conflict is some(conflict) { :stop(conflict) } else { :finish })
   List.filled_by(moves.size, done => {
     made = found.replacements[..done]
     columns = line_up(apply(wanted, made), apply(offered, made), :free)
-    Stage { columns: near_first_difference(columns), move: moves[done] }
+    Step { columns: near_first_difference(columns), move: moves[done] }
   })
 }
 

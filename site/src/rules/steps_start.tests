@@ -2,29 +2,30 @@ import ./plain
 import ./samples { Inner, Outer }
 import ./search { search }
 import ./signature
-import ./stages
+import ./steps
 import ./tokens
 
-fn expect_plain_explanation(query: Type, entry: Entry) {
-  told = explain(query, entry)
+fn expect_plain_start(query: Type, entry: Entry) {
+  start = choose(query, entry)
   found = search(query, [entry]).first()
-  expect told.group == found?.group()
-  expect (stages.replay(told.wanted, entry.type).last()?.move is some(:stop(_))) == (found is none)
-  expect told.arrangement?.wanted() == if told.wanted == query { none } else { some(told.wanted) }
+  expect start.group == found?.group()
+  expect (steps.replay(start.wanted, entry.type).last()?.move is some(:stop(_))) == (found is none)
+  expect start.arrangement?.wanted()
+    == if start.wanted == query { none } else { some(start.wanted) }
   if found is some(fit) {
-    expect told.wanted == fit.wanted and not told.is_miscounted
+    expect start.wanted == fit.wanted and not start.is_miscounted
     return
   }
 
   nearest = plain.nearest_misses(query, entry.type)
-  expect told.is_miscounted == nearest.is_empty()
-  expect if nearest.is_empty() { told.wanted == query } else { nearest.has(told.wanted) }
+  expect start.is_miscounted == nearest.is_empty()
+  expect if nearest.is_empty() { start.wanted == query } else { nearest.has(start.wanted) }
 }
 
 // Five is one more than is ever rearranged.
 type Arguments = List<Inner> where it.size <= 5
 
-test "every function is explained as in the plain version" (
+test "every function's steps start as in the plain version" (
   taken: Arguments,
   returned: Inner,
   is_open: Bool,
@@ -37,11 +38,11 @@ test "every function is explained as in the plain version" (
 
   // A tenth of the library for each signature keeps this quick.
   for at in Int(first) % 10..library.entries.size by 10 {
-    expect_plain_explanation(query, library.entries[at])
+    expect_plain_start(query, library.entries[at])
   }
 }
 
-test "each function is explained as in the plain version, for a type that's near its own" (
+test "each function's steps start as in the plain version, for a type that's near its own" (
   slips: samples.Slips,
   first: u8,
 ) {
@@ -49,7 +50,7 @@ test "each function is explained as in the plain version, for a type that's near
     entry = library.entries[at]
     typed = samples.misremembered(entry.type, slips)
     if tokens.split(typed).size > tokens.max_tokens { continue }  // The page refuses these.
-    expect_plain_explanation(signature.parse(typed).type, entry)
+    expect_plain_start(signature.parse(typed).type, entry)
   }
 }
 
@@ -60,8 +61,8 @@ test "a wrong result gets the blame, however she hands over the right arguments"
     if not entry.type.variables().is_empty() or entry.type.arguments().is_empty() { continue }
     backward = entry.type.arguments().reversed()
     for arguments in [entry.type.arguments(), backward, [types.tuple(backward)]] {
-      told = explain(types.function(arguments, wrong), entry)
-      expect unify(told.wanted, entry.type).conflict == some(:clash(wrong, entry.type.returned()))
+      start = choose(types.function(arguments, wrong), entry)
+      expect unify(start.wanted, entry.type).conflict == some(:clash(wrong, entry.type.returned()))
     }
   }
 }

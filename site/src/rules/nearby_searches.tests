@@ -1,8 +1,8 @@
 import ./samples { Inner, Outer }
 
 fn expect_kept_promises(typed: Str) {
-  for suggestion in suggestions(signature.parse(typed), []) {
-    expect names_found_by(signature.parse(suggestion.signature).type) == suggestion.finds
+  for nearby in find(signature.parse(typed), []) {
+    expect names_found_by(signature.parse(nearby.signature).type) == nearby.finds
   }
 }
 
@@ -14,7 +14,7 @@ test "a nearby search finds what it says that it will" (taken: Outer, returned: 
 test "a nearby search is never too long to be read" {
   expect_kept_promises("T{" a".repeat(each(61..=63))}")
   expect_kept_promises("T{" a".repeat(each(60..=61))} -> _")
-  expect suggestions(signature.parse("T{" a".repeat(61)}"), []).size == 1
+  expect find(signature.parse("T{" a".repeat(61)}"), []).size == 1
 }
 
 // Each way to write a function's type with one of its pairs the wrong way round.
@@ -44,7 +44,7 @@ test "whichever pair of a function's she turns round, she finds it or is led to 
       query = signature.parse(typed)
       found = names_found_by(query.type)
       if found.has(name) { continue }
-      is_led = suggestions(query, found).any(suggestion => suggestion.finds.has(name))
+      is_led = find(query, found).any(nearby => nearby.finds.has(name))
       if is_led { led_count += 1 } else { dead_ends.push(name) }
     }
   }
@@ -72,7 +72,7 @@ fn turned_inside(whole: Outer) -> Outer {
 // The last signature that's tried near hers, if that's for its pairs.
 fn tried_for_pairs(typed: Str) -> Text? {
   query = signature.parse(typed)
-  (reason, changed) = try variations(query.type).last()
+  (reason, changed) = try candidates(query.type).last()
   if reason != "If the inner pairs are the other way round" { return none }
   spelling.for_typing(changed, spelling.names_as_typed(query))
 }

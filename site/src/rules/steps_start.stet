@@ -1,4 +1,4 @@
-// Chooses the form of her type that the steps go through, whether or not the function fits.
+// Chooses the form of her type that the steps start from, whether or not the function fits.
 import ./arrangements { Arrangement }
 import ./fits { Group }
 import ./library { Entry }
@@ -7,25 +7,25 @@ import ./unification { unify }
 
 // There's no group if the function doesn't fit. `wanted` is her type, after any arrangement.
 // `is_miscounted` says that no arrangement has as many arguments as the function.
-pub data Explanation {
+pub data Start {
   group: Group? = none,
   arrangement: Arrangement? = none,
   wanted: Type,
   is_miscounted: Bool = false,
 }
 
-pub fn explain(query: Type, entry: Entry) -> Explanation {
+pub fn choose(query: Type, entry: Entry) -> Start {
   // The heading and the steps both say that it doesn't fit just when the search leaves it out.
   spec is_found = fits.best(query, entry) is not none
   claim (result.group is not none) == is_found
   claim (unify(result.wanted, entry.type).conflict is none) == is_found
 
   fit = fits.best(query, entry) else return nearest_miss(query, entry.type)
-  Explanation { group: fit.group(), arrangement: fit.arrangement, wanted: fit.wanted }
+  Start { group: fit.group(), arrangement: fit.arrangement, wanted: fit.wanted }
 }
 
 // The search forgives any of these arrangements, so the nearest shows what's really in the way.
-fn nearest_miss(query: Type, offered: Type) -> Explanation {
+fn nearest_miss(query: Type, offered: Type) -> Start {
   claim result.group is none
   claim result.wanted == query
     or any way in arrangements.all(query, offered) { result.wanted == way.wanted() }
@@ -34,14 +34,14 @@ fn nearest_miss(query: Type, offered: Type) -> Explanation {
   is_comparable = her_count == its_count or (her_count < its_count and arrangements.is_open(query))
   ways = arrangements.all(query, offered).filter(way => way.passed.size == its_count)
   nearest = ways.min_by(way => distance(way, offered))
-    else return Explanation { wanted: query, is_miscounted: not is_comparable }
+    else return Start { wanted: query, is_miscounted: not is_comparable }
 
   // The order that she wrote needs no adjustment, so it wins a tie.
   if is_comparable and misfits(query, offered) <= misfits(nearest.wanted(), offered) {
-    return Explanation { wanted: query }
+    return Start { wanted: query }
   }
 
-  Explanation { arrangement: nearest, wanted: nearest.wanted() }
+  Start { arrangement: nearest, wanted: nearest.wanted() }
 }
 
 fn distance(way: Arrangement, offered: Type) -> (Int, Int, Int) {

@@ -2,12 +2,12 @@
 import icons { Icon }
 import widgets/dialog
 import ../rules/english
-import ../rules/explanation
+import ../rules/steps_start
 import ../rules/fits { Group }
 import ../rules/library { Entry }
 import ../rules/signature { Signature }
 import ../rules/spelling { Names }
-import ../rules/stages { Move, Stage }
+import ../rules/steps { Move, Step }
 import ./type_text { Spans, TypeText }
 import ./wiring { Lengthening }
 
@@ -19,43 +19,43 @@ table verdict(group: Group?) -> Str {
   none              => "doesn't fit"
 }
 
-pub view Working(query: Signature, entry: Entry, on.close) {
-  told = explanation.explain(query.type, entry)
-  names = spelling.names_for_match(query, told.wanted, entry.type)
+pub view StepsDialog(query: Signature, entry: Entry, on.close) {
+  start = steps_start.choose(query.type, entry)
+  names = spelling.names_for_match(query, start.wanted, entry.type)
 
-  <dialog.Dialog class="working" aria-labelledby="verdict" on.close={on.close()}>
+  <dialog.Dialog class="steps" aria-labelledby="verdict" on.close={on.close()}>
     <header>
-      <h2 id="verdict">"{entry.full_name()} {verdict(told.group)}"</h2>
+      <h2 id="verdict">"{entry.full_name()} {verdict(start.group)}"</h2>
       <button class="ghost icon" aria-label="Close" on.click={on.close()}>
         <Icon name={icons.x}/>
       </button>
     </header>
-    if told.arrangement is some(way) {
+    if start.arrangement is some(way) {
       <Lengthening way={way} names={names}/>
       <p class="rearranged">
-        "Your type is first rearranged to " <TypeText whole={told.wanted} names={names}/>
+        "Your type is first rearranged to " <TypeText whole={start.wanted} names={names}/>
       </p>
     }
-    if told.is_miscounted {
+    if start.is_miscounted {
       <p class="counts">{english.argument_counts(entry.full_name(), entry.type, query.type)}</p>
     }
     <ol>
-      for at, stage in stages.replay(told.wanted, entry.type) key at {
-        <li class.stop={stage.move is :stop(_)} class.finish={stage.move is :finish}>
-          <LinedUp stage={stage} names={names}/>
-          <p class="move"><MoveText move={stage.move} names={names}/></p>
+      for at, step in steps.replay(start.wanted, entry.type) key at {
+        <li class.stop={step.move is :stop(_)} class.finish={step.move is :finish}>
+          <LinedUp step={step} names={names}/>
+          <p class="move"><MoveText move={step.move} names={names}/></p>
         </li>
       }
     </ol>
   </dialog.Dialog>
 }
 
-view LinedUp(stage: Stage, names: Names) {
-  focus = stage.focus()
+view LinedUp(step: Step, names: Names) {
+  focus = step.focus()
 
   <div class="lined-up">
     <div class="column eyebrow"><span>"Yours"</span><span>"Library"</span></div>
-    for at, column in stage.columns key at {
+    for at, column in step.columns key at {
       <div class="column" class.differs={column.differs} class.focus={focus == at}>
         <Spans spans={column.wanted} names={names}/>
         <Spans spans={column.offered} names={names}/>

@@ -5,11 +5,11 @@ import ./signature
 test "each move is about the first difference, and a finish leaves none" (hers: Outer, its: Outer) {
   wanted = signature.parse("({hers.write()}, a, b)").type
   offered = signature.parse("({its.write()}, [b], a)", owner: :library).type
-  for stage in replay(wanted, offered) {
-    expect (stage.move == :finish) == (stage.focus() is none)
-    if stage.move is :replace(replacement) and stage.focus() is some(at) {
+  for step in replay(wanted, offered) {
+    expect (step.move == :finish) == (step.focus() is none)
+    if step.move is :replace(replacement) and step.focus() is some(at) {
       variable: List<Span> = [:variable(replacement.variable)]
-      expect stage.columns[at].wanted == variable or stage.columns[at].offered == variable
+      expect step.columns[at].wanted == variable or step.columns[at].offered == variable
     }
   }
 }
@@ -22,16 +22,16 @@ test "the lined-up rows spell out the two types" (hers: Outer, its: Outer) {
   expect columns.flat_map(column => column.offered) == spelling.spans(offered)
 }
 
-test "however large the types grow, each stage shows the difference that its move is about" {
+test "however large the types grow, each step shows the difference that its move is about" {
   :built(_, [left, right]) = signature.parse(samples.chain([2, 2, 2, 2, 2, 2, 2, 2, 2, 3])).type
     else panic("it's a function")
   all = replay(left, right)
   expect all.size == 11 and all[10].move == :finish and all[10].focus() is none
-  for stage in all[..10] {
+  for step in all[..10] {
     (:replace(replacement), some(at)) =
-      (stage.move, stage.focus()) else panic("each is a replacement")
-    expect stage.columns[at].wanted == [Span.variable(replacement.variable)]
-    expect stage.columns[at].offered == excerpt(replacement.value, place: :after_name)
+      (step.move, step.focus()) else panic("each is a replacement")
+    expect step.columns[at].wanted == [Span.variable(replacement.variable)]
+    expect step.columns[at].offered == excerpt(replacement.value, place: :after_name)
   }
 
   expect all[8].columns.map(column => column.wanted == [ellipsis]) == [true, false, true]

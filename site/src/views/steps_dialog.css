@@ -1,9 +1,9 @@
-.working { width: min(54rem, 100vw - 1.5rem); max-width: none; background: var(--sheet) }
+.steps { width: min(54rem, 100vw - 1.5rem); max-width: none; background: var(--sheet) }
 header { display: flex; align-items: center; justify-content: space-between; gap: 1rem }
 h2 { margin: 0; font-size: 1.35rem; overflow-wrap: anywhere }
 
-ol { display: grid; grid-template-columns: minmax(0, 1fr); gap: 1rem; margin: 1rem 0 0; padding: 0; list-style: none; counter-reset: stage }
-li { --tone: var(--rearranged); margin: 0; counter-increment: stage }
+ol { display: grid; grid-template-columns: minmax(0, 1fr); gap: 1rem; margin: 1rem 0 0; padding: 0; list-style: none; counter-reset: step }
+li { --tone: var(--rearranged); margin: 0; counter-increment: step }
 .stop { --tone: light-dark(#c02626, #ff8a80) }
 .finish { --tone: var(--exact) }
 
@@ -16,7 +16,7 @@ li { --tone: var(--rearranged); margin: 0; counter-increment: stage }
 
 .move { margin: 0.4rem 0 0 }
 .move::before {
-  content: counter(stage);
+  content: counter(step);
   display: inline-block;
   width: 1.4rem;
   margin-inline-end: 0.5rem;
