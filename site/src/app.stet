@@ -7,12 +7,12 @@ import ./views/notation { Notation }
 import ./views/search_box { SearchBox }
 
 // This has one result in each group, so the first screen shows what the page does.
-const opening_query = "[(Text, Float)] -> ([Text], [Float])"
+const opening_signature = "[(Text, Float)] -> ([Text], [Float])"
 
 // The address holds the field's text, the ticked facets, whether narrower functions show, and
 // whether the library is below an unfinished signature. table_place.stet keeps the rest of it.
 view Page(
-  edit q: Text = opening_query,
+  edit q: Text = opening_signature,
   edit only: Text = "",
   edit narrower: Bool = false,
   edit browsing: Bool = false,

@@ -11,7 +11,7 @@ pub fn definition(function_name: Str, way: Arrangement) -> Text {
 }
 
 pub fn recipe_definition(recipe: Recipe) -> Text {
-  names = value_names(recipe.query.arguments())
+  names = value_names(recipe.her_type.arguments())
   (call, outer, inner) = (recipe.call, recipe.outer.full_name(), recipe.inner.full_name())
   made = if call.inside.is_empty() { inner } else { "({inner}{listed(call.inside, names)})" }
   "wanted {names.join(" ")} = {outer}{listed(call.before, names)} {made}{listed(call.after, names)}"

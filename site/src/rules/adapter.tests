@@ -61,8 +61,8 @@ test "the line takes her arguments, and passes each value once as the function n
   for entry in library.entries {
     typed = samples.misremembered(entry.type, slips)
     if tokens.split(typed).size > tokens.max_tokens { continue }  // The page refuses these.
-    query = signature.parse(typed).type
-    fit = fits.best(query, entry) else continue
+    her_type = signature.parse(typed).type
+    fit = fits.best(her_type, entry) else continue
     way = fit.arrangement else continue
 
     line = definition("M.f", way)
@@ -72,7 +72,7 @@ test "the line takes her arguments, and passes each value once as the function n
       (head.strip_prefix("wanted"), tail.strip_suffix(closing)) else panic("can't read {line}")
     added = way.values[way.values.size - way.added_count..]
     expect added.all(value => value is :variable(blank) and blank.owner == :blank)
-    expect argument_types(taken, way.values) == query.arguments() + added
+    expect argument_types(taken, way.values) == her_type.arguments() + added
     expect argument_types(passed, way.values) == fit.wanted.arguments()
     expect names_in(taken) == names_in(passed) and Set.of(names_in(taken)).size == way.values.size
   }

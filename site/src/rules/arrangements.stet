@@ -77,36 +77,38 @@ pub fn Arrangement.changes_anything(self) -> Bool {
 }
 
 // A blank result leaves open how many arguments come after hers.
-pub fn is_open(query: Type) -> Bool {
-  not query.arguments().is_empty()
-    and query.returned() is :variable(variable)
+pub fn is_open(her_type: Type) -> Bool {
+  not her_type.arguments().is_empty()
+    and her_type.returned() is :variable(variable)
     and variable.owner == :blank
 }
 
 // Every arrangement that's worth trying on `offered`, apart from the one that she wrote. Those with
 // fewer added blanks come first, so a tie goes to them.
-pub fn all(query: Type, offered: Type) -> List<Arrangement> {
+pub fn all(her_type: Type, offered: Type) -> List<Arrangement> {
   claim every way in result { way.changes_anything() }
 
   // Blanks are added only before a blank result, and each is one of the function's own arguments.
   claim every way in result {
     if way.added_count != 0 {
-      is_open(query) and way.passed.size <= offered.arguments().size and every group in way.passed {
-        every at in group {
-          if way.is_added(at) { group.size == 1 }
+      is_open(her_type)
+        and way.passed.size <= offered.arguments().size
+        and every group in way.passed {
+          every at in group {
+            if way.is_added(at) { group.size == 1 }
+          }
         }
-      }
     }
   }
 
-  var found = rearranged(query, offered, 0)
-  if not is_open(query) { return found }
+  var found = rearranged(her_type, offered, 0)
+  if not is_open(her_type) { return found }
   argument_count = offered.arguments().size
 
   // Her own values fill at least one argument.
   for added_count in 1..argument_count {
     found.append(
-      rearranged(with_blanks(query, added_count), offered, added_count)
+      rearranged(with_blanks(her_type, added_count), offered, added_count)
         .filter(way => way.passed.size <= argument_count and not way.packs_added_blank())
     )
   }
@@ -119,34 +121,34 @@ fn Arrangement.packs_added_blank(self) -> Bool {
 }
 
 // The result becomes a new blank too, so that the numbers still rise from left to right.
-fn with_blanks(query: Type, count: Int) -> Type {
-  last_used = query.variables().map(variable => variable.number).max() else 0
+fn with_blanks(her_type: Type, count: Int) -> Type {
+  last_used = her_type.variables().map(variable => variable.number).max() else 0
   blanks = List.filled_by(count + 1, at => Type.variable(Variable {
     owner: :blank,
     number: last_used + 1 + at,
   }))
 
-  types.function(query.arguments() + blanks[..count], blanks[count])
+  types.function(her_type.arguments() + blanks[..count], blanks[count])
 }
 
 // A tuple is only made or swapped where `offered` has one, or `a -> Text` would fit any number of
 // arguments.
-fn rearranged(query: Type, offered: Type, added_count: Int) -> List<Arrangement> {
+fn rearranged(her_type: Type, offered: Type, added_count: Int) -> List<Arrangement> {
   claim every way in result { way.changes_anything() and way.added_count == added_count }
 
   can_swap =
-    query.returned() is :built(:tuple, [_, _]) and offered.returned() is :built(:tuple, [_, _])
+    her_type.returned() is :built(:tuple, [_, _]) and offered.returned() is :built(:tuple, [_, _])
   var found = List<Arrangement>()
-  for given_widths in width_choices(query.arguments()) {
-    values = unpacked(query.arguments(), given_widths)
+  for given_widths in width_choices(her_type.arguments()) {
+    values = unpacked(her_type.arguments(), given_widths)
     in_order = List.filled_by(values.size, at => at)
     given = grouped(in_order, given_widths)
-    for passed in groupings(in_order, query, offered) {
+    for passed in groupings(in_order, her_type, offered) {
       plain = Arrangement {
         values: copy values,
         given: copy given,
         passed,
-        returned: query.returned(),
+        returned: her_type.returned(),
         added_count,
       }
 
@@ -186,11 +188,11 @@ fn unpacked(arguments: [Type], widths: [Int]) -> List<Type> {
 
 // If one side has more values than the other, the spare ones have to become part of the other's
 // result, which only a variable allows. Testing that first rules out most of the library.
-fn groupings(positions: [Int], query: Type, offered: Type) -> List<Grouping> {
+fn groupings(positions: [Int], her_type: Type, offered: Type) -> List<Grouping> {
   var found = List<Grouping>()
   for widths in width_choices(offered.arguments()) {
     if positions.size > widths.sum() and offered.returned() is :built(_, _) { continue }
-    if positions.size < widths.sum() and query.returned() is :built(_, _) { continue }
+    if positions.size < widths.sum() and her_type.returned() is :built(_, _) { continue }
     found.append(orders(positions).map(order => grouped(order, widths)))
   }
 

@@ -3,9 +3,9 @@ import ./signature
 import ./spelling
 
 fn tried(typed: Str, offered: Str) -> List<Text> {
-  query = signature.parse(typed)
-  all(query.type, signature.parse(offered).type).map(way => {
-    wanted = spelling.text(way.wanted(), spelling.names_as_typed(query))
+  parsed = signature.parse(typed)
+  all(parsed.type, signature.parse(offered).type).map(way => {
+    wanted = spelling.text(way.wanted(), spelling.names_as_typed(parsed))
     "{wanted}, {way.crossings()}{if way.regroups() { ", regrouped" } else { "" }}"
   })
 }

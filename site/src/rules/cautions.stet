@@ -15,12 +15,12 @@ pub fn about(typed: Str, searched: Signature?) -> List<Text> {
     )
   }
 
-  query = searched else return found
-  for inner in query.type.nested() {
-    if caution(inner, query) is some(text) and not found.has(text) { found.push(text) }
+  signature = searched else return found
+  for inner in signature.type.nested() {
+    if caution(inner, signature) is some(text) and not found.has(text) { found.push(text) }
   }
 
-  if arrangements.value_count(query.type) > arrangements.max_values {
+  if arrangements.value_count(signature.type) > arrangements.max_values {
     found.push(
       "At most {arrangements.max_values} values are rearranged, so some orders weren't tried."
     )
@@ -29,12 +29,12 @@ pub fn about(typed: Str, searched: Signature?) -> List<Text> {
   found
 }
 
-fn caution(inner: Type, query: Signature) -> Text? {
+fn caution(inner: Type, signature: Signature) -> Text? {
   match inner {
     :built(:named(name), _) if vocabulary.find(name) is none =>
       "The library has no type called {name}, so only a variable can stand for it."
     :variable(variable) => {
-      name = query.words[variable.number]
+      name = signature.words[variable.number]
       known = try vocabulary.find(capitalized(name))
       "{name} is a variable, since it begins with a small letter. The type is called {known.title}."
     }

@@ -6,10 +6,10 @@ import ./vocabulary
 
 type Number = one | many
 
-pub fn reading(query: Signature) -> Text {
-  names = spelling.names_as_typed(query)
-  arguments = query.type.arguments()
-  returned = phrase(query.type.returned(), :one, names)
+pub fn reading(signature: Signature) -> Text {
+  names = spelling.names_as_typed(signature)
+  arguments = signature.type.arguments()
+  returned = phrase(signature.type.returned(), :one, names)
   if arguments.is_empty() { return "Takes nothing, and is just {returned}." }
   "Takes {arguments.map(argument => phrase(argument, :one, names)).join(", then ")}. Returns {returned}."
 }

@@ -66,9 +66,9 @@ test "all of the field has to be all of a name" {
 test "every function's link is a search that lists it as exact" {
   set_time_limit(120s)
   for entry in library.entries {
-    :signature(query) = contents_of(spelling.search_for(entry.type), library.entries)
+    :signature(parsed) = contents_of(spelling.search_for(entry.type), library.entries)
       else panic("{entry.full_name()}'s link isn't just a signature")
-    expect search(query.type, library.entries)
+    expect search(parsed.type, library.entries)
       .any(fit => fit.entry == entry and fit.group() == :exact)
   }
 }

@@ -44,62 +44,62 @@ spec fn moves_values(adjustments: [Adjustment]) -> Bool {
 }
 
 // Finds the closest fit among all the arrangements.
-pub fn best(query: Type, entry: Entry) -> Fit? {
+pub fn best(her_type: Type, entry: Entry) -> Fit? {
   claim if result is some(fit) {
     fit.entry == entry
-      and fit.wanted == if fit.arrangement is some(way) { way.wanted() } else { query }
+      and fit.wanted == if fit.arrangement is some(way) { way.wanted() } else { her_type }
   }
 
   // A function isn't missed if any replacements could make it fit as she wrote it.
   claim every solution: List<Replacement> {
-    if solves(solution, query, entry.type) { result is not none }
+    if solves(solution, her_type, entry.type) { result is not none }
   }
 
   // Nor if it unifies with any of the arrangements.
-  claim every way in arrangements.all(query, entry.type) {
+  claim every way in arrangements.all(her_type, entry.type) {
     if unify(way.wanted(), entry.type).conflict is none { result is not none }
   }
 
   // A function is called exact or more general only if its type is.
   claim if result is some(fit) and fit.group() == :exact {
-    is_exact(fit.replacements, query, entry.type)
+    is_exact(fit.replacements, her_type, entry.type)
   }
 
   claim if result is some(fit) and fit.group() == :general {
-    covers(fit.replacements, query, entry.type)
+    covers(fit.replacements, her_type, entry.type)
   }
 
   // And it's never put in a lower group, if any replacements would earn it one of those.
   claim every solution: List<Replacement> {
-    if is_exact(solution, query, entry.type) { result is some(fit) and fit.group() == :exact }
+    if is_exact(solution, her_type, entry.type) { result is some(fit) and fit.group() == :exact }
   }
 
   claim every solution: List<Replacement> {
-    if covers(solution, query, entry.type) {
+    if covers(solution, her_type, entry.type) {
       result is some(fit) and fit.group() is :exact | :general
     }
   }
 
   // If it doesn't fit as she wrote it, then none of the arrangements fits more closely.
   claim (result is some(fit) and fit.group() is :exact | :general)
-    or every way in arrangements.all(query, entry.type) { is_as_close(result, way, entry) }
+    or every way in arrangements.all(her_type, entry.type) { is_as_close(result, way, entry) }
 
   // It's never rearranged in some other way, or to no advantage.
   claim if result is some(fit) and fit.arrangement is some(way) {
-    arrangements.all(query, entry.type).has(way)
+    arrangements.all(her_type, entry.type).has(way)
   }
 
-  claim if attempt(query, entry, none) is some(as_written) {
+  claim if attempt(her_type, entry, none) is some(as_written) {
     result is some(fit) and (fit.arrangement is none or fit.rank() < as_written.rank())
   }
 
-  var closest = attempt(query, entry, none)
+  var closest = attempt(her_type, entry, none)
   if closest is some(fit) and fit.group() != :narrower { return closest }
-  ways = arrangements.all(query, entry.type)
+  ways = arrangements.all(her_type, entry.type)
   for at, arrangement in ways {
     invariant every done in 0..at { is_as_close(closest, ways[done], entry) }
     invariant if closest is some(known) and known.arrangement is some(way) { ways.has(way) }
-    invariant if attempt(query, entry, none) is some(as_written) {
+    invariant if attempt(her_type, entry, none) is some(as_written) {
       closest is some(known) and (closest == as_written or known.rank() < as_written.rank())
     }
 

@@ -29,31 +29,31 @@ fn covers(pattern: Type, target: Type) -> Bool {
   true
 }
 
-fn plain_group(query: Type, offered: Type) -> Group? {
-  if not covers(offered, query) { return none }
-  if covers(query, offered) { :exact } else { :general }
+fn plain_group(her_type: Type, offered: Type) -> Group? {
+  if not covers(offered, her_type) { return none }
+  if covers(her_type, offered) { :exact } else { :general }
 }
 
-fn names(query: Type, groups: [Group]) -> List<Text> {
-  search(query, library.entries)
+fn names(her_type: Type, groups: [Group]) -> List<Text> {
+  search(her_type, library.entries)
     .filter(fit => groups.has(fit.group()))
     .map(fit => fit.entry.full_name())
     .sorted()
 }
 
 // The same functions are found, in the same order, and each by one of its closest fits.
-fn expect_agreement(query: Type) {
-  found = search(query, library.entries)
-  expected = plain.search(query, library.entries)
+fn expect_agreement(her_type: Type) {
+  found = search(her_type, library.entries)
+  expected = plain.search(her_type, library.entries)
   expect found.map(fit => fit.entry.full_name()) == expected.map(each => each.entry.full_name())
   for at, fit in found { expect_among(fit, expected[at].closest) }
 
   // Without blanks, the first two groups can be told with no unification at all.
-  if query.variables().any(variable => variable.owner == :blank) { return }
+  if her_type.variables().any(variable => variable.owner == :blank) { return }
   for group in [Group.exact, Group.general] {
     expect found.filter(fit => fit.group() == group).map(fit => fit.entry.full_name()).sorted()
       == library.entries
-        .filter(entry => plain_group(query, entry.type) == group)
+        .filter(entry => plain_group(her_type, entry.type) == group)
         .map(entry => entry.full_name())
         .sorted()
   }
@@ -126,9 +126,9 @@ test "each function fits a type that's near its own just as in the plain version
   for entry in library.entries {
     typed = samples.misremembered(entry.type, slips)
     if tokens.split(typed).size > tokens.max_tokens { continue }  // The page refuses these.
-    query = signature.parse(typed)
-    fit = fits.best(query.type, entry)
-    expected = plain.search(query.type, [entry])
+    parsed = signature.parse(typed)
+    fit = fits.best(parsed.type, entry)
+    expected = plain.search(parsed.type, [entry])
     expect (fit is none) == expected.is_empty()
     if fit is some(closest) { expect_among(closest, expected[0].closest) }
   }
@@ -165,10 +165,10 @@ fn shuffles(arguments: [Type]) -> List<List<Type>> {
 }
 
 // Whatever the order of its arguments, each function is found, or only as narrower, or not at all.
-fn expect_found_in_any_order(query: Type, entry: library.Entry) {
+fn expect_found_in_any_order(her_type: Type, entry: library.Entry) {
   outcomes = shuffles(entry.type.arguments()).map(arguments => {
     shuffled = library.Entry { ..entry, type: types.function(arguments, entry.type.returned()) }
-    fits.best(query, shuffled).map(fit => fit.group() == :narrower)
+    fits.best(her_type, shuffled).map(fit => fit.group() == :narrower)
   })
 
   expect outcomes.all(outcome => outcome == outcomes[0])
@@ -179,8 +179,8 @@ test "with a blank result, the order of a function's arguments doesn't matter" (
   others: Arguments,
 ) {
   parts = [first.write()] + others[..min(others.size, 2)].map(part => Outer.plain(part).write())
-  query = signature.parse("{parts.join(" -> ")} -> _").type
-  for entry in library.entries { expect_found_in_any_order(query, entry) }
+  her_type = signature.parse("{parts.join(" -> ")} -> _").type
+  for entry in library.entries { expect_found_in_any_order(her_type, entry) }
 }
 
 test "with a blank result and some of a function's own arguments, their order doesn't matter" (

@@ -2,7 +2,7 @@
 import ./facets
 import ./library
 import ./search { search }
-import ./signature { Signature }
+import ./signature { Signature, reading_of }
 import ./spelling
 import ./tokens
 import ./types { Type, Variable }
@@ -13,10 +13,10 @@ pub data NearbySearch { reason: Text, signature: Text, finds: List<Text> }
 // No blank that she types can have this number.
 const new_blank = Variable { owner: :blank, number: tokens.max_tokens }
 
-pub fn find(query: Signature, already_found: [Text]) -> List<NearbySearch> {
-  var names = spelling.names_as_typed(query)
+pub fn find(signature: Signature, already_found: [Text]) -> List<NearbySearch> {
+  var names = spelling.names_as_typed(signature)
   names[new_blank] = "_"
-  candidates(query.type)
+  candidates(signature.type)
     .map(((reason, changed)) => NearbySearch {
       reason,
       signature: spelling.for_typing(changed, names),
@@ -24,23 +24,23 @@ pub fn find(query: Signature, already_found: [Text]) -> List<NearbySearch> {
     })
     .filter(nearby => not nearby.finds.is_empty())
     // The change may take it past the limit on length.
-    .filter(nearby => signature.reading_of(nearby.signature) is :understood(_))
+    .filter(nearby => reading_of(nearby.signature) is :understood(_))
 }
 
-fn names_found_by(query: Type) -> List<Text> {
-  facets.without_narrower(search(query, library.entries)).map(fit => fit.entry.full_name())
+fn names_found_by(her_type: Type) -> List<Text> {
+  facets.without_narrower(search(her_type, library.entries)).map(fit => fit.entry.full_name())
 }
 
 // Each nearby search that may be worth offering, with its reason.
-fn candidates(query: Type) -> List<(Text, Type)> {
-  var changes = other_answers(query)
+fn candidates(her_type: Type) -> List<(Text, Type)> {
+  var changes = other_answers(her_type)
 
   // Rearranging already reaches a pair that's a whole argument or the whole result.
   turned = types.function(
-    query.arguments().map(with_inner_pairs_turned),
-    with_inner_pairs_turned(query.returned()),
+    her_type.arguments().map(with_inner_pairs_turned),
+    with_inner_pairs_turned(her_type.returned()),
   )
-  if turned != query {
+  if turned != her_type {
     changes.push(("If the inner pairs are the other way round", turned))
   }
 
@@ -56,10 +56,10 @@ fn with_inner_pairs_turned(whole: Type) -> Type {
 }
 
 // People mostly know what they have, and forget how the answer comes wrapped.
-fn other_answers(query: Type) -> List<(Text, Type)> {
-  (arguments, returned) = (query.arguments(), query.returned())
+fn other_answers(her_type: Type) -> List<(Text, Type)> {
+  (arguments, returned) = (her_type.arguments(), her_type.returned())
   if arguments.is_empty() {
-    return [("If this is what you have", types.function([query], :variable(new_blank)))]
+    return [("If this is what you have", types.function([her_type], :variable(new_blank)))]
   }
 
   if returned is :built(:named("Maybe"), [inner]) {

@@ -41,10 +41,10 @@ test "whichever pair of a function's she turns round, she finds it or is led to 
   for entry in library.entries {
     name = entry.full_name()
     for typed in with_a_pair_turned(entry.type) {
-      query = signature.parse(typed)
-      found = names_found_by(query.type)
+      parsed = signature.parse(typed)
+      found = names_found_by(parsed.type)
       if found.has(name) { continue }
-      is_led = find(query, found).any(nearby => nearby.finds.has(name))
+      is_led = find(parsed, found).any(nearby => nearby.finds.has(name))
       if is_led { led_count += 1 } else { dead_ends.push(name) }
     }
   }
@@ -71,15 +71,15 @@ fn turned_inside(whole: Outer) -> Outer {
 
 // The last signature that's tried near hers, if that's for its pairs.
 fn tried_for_pairs(typed: Str) -> Text? {
-  query = signature.parse(typed)
-  (reason, changed) = try candidates(query.type).last()
+  parsed = signature.parse(typed)
+  (reason, changed) = try candidates(parsed.type).last()
   if reason != "If the inner pairs are the other way round" { return none }
-  spelling.for_typing(changed, spelling.names_as_typed(query))
+  spelling.for_typing(changed, spelling.names_as_typed(parsed))
 }
 
 fn respelled(typed: Str) -> Text {
-  query = signature.parse(typed)
-  spelling.for_typing(query.type, spelling.names_as_typed(query))
+  parsed = signature.parse(typed)
+  spelling.for_typing(parsed.type, spelling.names_as_typed(parsed))
 }
 
 test "all the inner pairs are turned at once, and nothing else is" (taken: Outer, returned: Outer) {

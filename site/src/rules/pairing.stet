@@ -11,9 +11,9 @@ const max_arguments = 4
 
 // `singles` is all that the search for single functions found, before any filter. The sort is
 // stable, so ties stay in the library's order, of the outer function and then of the inner.
-pub fn find(query: Type, entries: [Entry], singles: [Fit]) -> List<Recipe> {
+pub fn find(her_type: Type, entries: [Entry], singles: [Fit]) -> List<Recipe> {
   claim every recipe in result {
-    recipe.query == query
+    recipe.her_type == her_type
       and is_allowed(recipe.outer, singles)
       and is_allowed(recipe.inner, singles)
   }
@@ -22,7 +22,7 @@ pub fn find(query: Type, entries: [Entry], singles: [Fit]) -> List<Recipe> {
     every earlier in 0..later { result[earlier].rank() <= result[later].rank() }
   }
 
-  if not is_sought(query) { return [] }
+  if not is_sought(her_type) { return [] }
   usable = entries.filter(entry => is_usable(entry, singles))
   inners = usable.map(entry => Inner {
     entry,
@@ -31,7 +31,7 @@ pub fn find(query: Type, entries: [Entry], singles: [Fit]) -> List<Recipe> {
   })
 
   prove every inner in inners { is_allowed(inner.entry, singles) }
-  found = usable.flat_map(outer => with_outer(query, outer, inners))
+  found = usable.flat_map(outer => with_outer(her_type, outer, inners))
   prove every recipe in found { is_allowed(recipe.outer, singles) }
   prove every recipe in found { is_allowed(recipe.inner, singles) }
   found.sorted_by(recipe => recipe.rank())
@@ -43,10 +43,10 @@ spec fn is_allowed(entry: Entry, singles: [Fit]) -> Bool {
     and every fit in singles { fit.entry != entry or fit.adjustments.has(:narrowed) }
 }
 
-fn is_sought(query: Type) -> Bool {
-  arguments = query.arguments()
+fn is_sought(her_type: Type) -> Bool {
+  arguments = her_type.arguments()
   1 <= arguments.size <= max_arguments
-    and not is_blank(query.returned())
+    and not is_blank(her_type.returned())
     and not arguments.any(is_blank)
 }
 
@@ -70,28 +70,31 @@ fn Opening.suits(self, inner: Inner) -> Bool {
   inner.argument_count == @argument_count and unify(@type, inner.type).conflict is none
 }
 
-fn with_outer(query: Type, outer: Entry, inners: [Inner]) -> List<Recipe> {
+fn with_outer(her_type: Type, outer: Entry, inners: [Inner]) -> List<Recipe> {
   claim every recipe in result {
-    recipe.query == query
+    recipe.her_type == her_type
       and recipe.outer == outer
       and any inner in inners { inner.entry == recipe.inner }
   }
 
-  openings = openings_of(query, outer.type)
-  inners.filter_map(inner => best(query, outer, inner, openings))
+  openings = openings_of(her_type, outer.type)
+  inners.filter_map(inner => best(her_type, outer, inner, openings))
 }
 
 // Two functions are listed once, by their best call. The first wins a tie.
-fn best(query: Type, outer: Entry, inner: Inner, openings: [Opening]) -> Recipe? {
-  proved require every opening in openings { uses_each_once(opening.call, query.arguments().size) }
+fn best(her_type: Type, outer: Entry, inner: Inner, openings: [Opening]) -> Recipe? {
+  proved require every opening in openings {
+    uses_each_once(opening.call, her_type.arguments().size)
+  }
+
   claim if result is some(recipe) {
-    recipe.query == query and recipe.outer == outer and recipe.inner == inner.entry
+    recipe.her_type == her_type and recipe.outer == outer and recipe.inner == inner.entry
   }
 
   var closest: Recipe? = none
   for opening in openings {
     if not opening.suits(inner) { continue }
-    recipe = recipes.attempt(query, outer, inner.entry, opening.call) else continue
+    recipe = recipes.attempt(her_type, outer, inner.entry, opening.call) else continue
     if closest is some(known) and known.rank() <= recipe.rank() { continue }
     closest = recipe
   }
@@ -100,11 +103,11 @@ fn best(query: Type, outer: Entry, inner: Inner, openings: [Opening]) -> Recipe?
 }
 
 // Most outer functions have none, which rules out all of their pairs at once.
-fn openings_of(query: Type, outer: Type) -> List<Opening> {
-  claim every opening in result { uses_each_once(opening.call, query.arguments().size) }
+fn openings_of(her_type: Type, outer: Type) -> List<Opening> {
+  claim every opening in result { uses_each_once(opening.call, her_type.arguments().size) }
 
-  fixed = with_hers_fixed(query)
-  calls(query.arguments().size, outer.arguments().size).filter_map(call => {
+  fixed = with_hers_fixed(her_type)
+  calls(her_type.arguments().size, outer.arguments().size).filter_map(call => {
     (for_outer, for_inner) = call.wanted(fixed, outer)
     found = unify(for_outer, outer)
     if found.conflict is not none { return none }

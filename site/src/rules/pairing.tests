@@ -2,8 +2,8 @@ import ./adapter
 import ./search { search }
 import ./signature
 
-pub fn recipes_for(query: Type) -> List<Recipe> {
-  find(query, library.entries, search(query, library.entries))
+pub fn recipes_for(her_type: Type) -> List<Recipe> {
+  find(her_type, library.entries, search(her_type, library.entries))
 }
 
 fn lines(typed: Str) -> List<Text> {

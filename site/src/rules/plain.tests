@@ -10,8 +10,8 @@ pub data Match { wanted: Type, adjustments: List<Adjustment>, rank: (Int, Int, I
 // A function can have several matches that are equally close.
 pub data Found { entry: Entry, closest: List<Match> }
 
-pub fn search(query: Type, entries: [Entry]) -> List<Found> {
-  calls = calls_of(query) + lengthened_calls_of(query)
+pub fn search(her_type: Type, entries: [Entry]) -> List<Found> {
+  calls = calls_of(her_type) + lengthened_calls_of(her_type)
   var found = List<Found>()
   for entry in entries {
     matches =
@@ -26,10 +26,10 @@ pub fn search(query: Type, entries: [Entry]) -> List<Found> {
 
 // The types that are equally good for explaining why a function doesn't fit. There are none if no
 // call has as many arguments as it does.
-pub fn nearest_misses(query: Type, offered: Type) -> List<Type> {
+pub fn nearest_misses(her_type: Type, offered: Type) -> List<Type> {
   (its, its_result) = taken_apart(offered)
   var scored = List<((Int, Int, Int), Type)>()
-  for call in calls_of(query) + lengthened_calls_of(query) {
+  for call in calls_of(her_type) + lengthened_calls_of(her_type) {
     (hers, her_result) = taken_apart(call.wanted)
     if hers.size != its.size or not suits(call, offered) { continue }
     var misfits = Int(solve(her_result, its_result) is none), is_tried = true
@@ -40,7 +40,7 @@ pub fn nearest_misses(query: Type, offered: Type) -> List<Type> {
     }
 
     // Blanks that stay at the end add nothing to what she wrote.
-    shown = if call.adjustments.is_empty() { query } else { call.wanted }
+    shown = if call.adjustments.is_empty() { her_type } else { call.wanted }
     if is_tried {
       scored.push(((misfits, call.adjustments.size, call.movement), shown))
     }
@@ -166,8 +166,8 @@ fn taken_apart(whole: Type) -> (List<Type>, Type) {
 fn count_of(whole: Type) -> Int { taken_apart(whole).0.size }
 
 // The calls of each signature that she'd get by typing more blanks before a blank result.
-fn lengthened_calls_of(query: Type) -> List<Call> {
-  (arguments, :variable(returned)) = taken_apart(query) else return []
+fn lengthened_calls_of(her_type: Type) -> List<Call> {
+  (arguments, :variable(returned)) = taken_apart(her_type) else return []
   if arguments.is_empty() or returned.owner != :blank { return [] }
   var calls = List<Call>()
   for added in 1..=4 {
@@ -194,9 +194,9 @@ fn lengthened_calls_of(query: Type) -> List<Call> {
 }
 
 // Opens any of her tuples, and passes the values in any order, cut into arguments anywhere.
-fn calls_of(query: Type) -> List<Call> {
-  (arguments, returned) = taken_apart(query)
-  var calls: List<Call> = [Call { wanted: query }]
+fn calls_of(her_type: Type) -> List<Call> {
+  (arguments, returned) = taken_apart(her_type)
+  var calls: List<Call> = [Call { wanted: her_type }]
   for opened in 0..(1 << arguments.size) {
     // Each value goes with the position of the argument that it came from.
     var values = List<(Int, Type)>()
@@ -265,15 +265,15 @@ fn call_with(values: [(Int, Type)], groups: [List<Int>], returned: Type) -> Call
 pub data Pairing { outer: Text, inner: Text, place: Int, order: List<Int>, rank: (Bool, Int, Int) }
 
 // Tries every call of every two functions.
-pub fn recipes(query: Type, entries: [Entry]) -> List<Pairing> {
-  (hers, her_result) = taken_apart(query)
+pub fn recipes(her_type: Type, entries: [Entry]) -> List<Pairing> {
+  (hers, her_result) = taken_apart(her_type)
   if hers.size < 1 or hers.size > 4 { return [] }
   for part in hers + [her_result] {
     if part is :variable(variable) and variable.owner == :blank { return [] }
   }
 
   fitting =
-    search(query, entries).filter(each => each.closest[0].rank.0 < 3).map(each => each.entry)
+    search(her_type, entries).filter(each => each.closest[0].rank.0 < 3).map(each => each.entry)
   allowed = entries.filter(entry => {
     not fitting.has(entry)
       and entry.module != "Function"
@@ -287,7 +287,7 @@ pub fn recipes(query: Type, entries: [Entry]) -> List<Pairing> {
   for outer in allowed {
     if solve(her_result, taken_apart(outer.type).1, may_replace_hers: false) is none { continue }
     for inner in allowed {
-      best = pairings(query, outer, inner, orders)
+      best = pairings(her_type, outer, inner, orders)
           .min_by(each => (each.rank, each.place, each.order))
         else continue
       found.insert(found.count(earlier => earlier.rank <= best.rank), best)
@@ -297,8 +297,8 @@ pub fn recipes(query: Type, entries: [Entry]) -> List<Pairing> {
   found
 }
 
-fn pairings(query: Type, outer: Entry, inner: Entry, orders: [List<Int>]) -> List<Pairing> {
-  (hers, her_result) = taken_apart(query)
+fn pairings(her_type: Type, outer: Entry, inner: Entry, orders: [List<Int>]) -> List<Pairing> {
+  (hers, her_result) = taken_apart(her_type)
   (places, outer_result) = taken_apart(outer.type)
   inner_arguments = taken_apart(inner.type).0
   var found = List<Pairing>()

@@ -11,37 +11,37 @@ import ./spelling
 import ./tokens
 import ./types { Type, Variable }
 
-fn found_for(query: Type, entries: [Entry]) -> List<Recipe> {
-  pairing.find(query, entries, search(query, entries))
+fn found_for(her_type: Type, entries: [Entry]) -> List<Recipe> {
+  pairing.find(her_type, entries, search(her_type, entries))
 }
 
 fn expect_agreement(typed: Str, entries: [Entry]) {
-  query = signature.parse(typed)
-  found = found_for(query.type, entries)
+  parsed = signature.parse(typed)
+  found = found_for(parsed.type, entries)
   expect found.map(recipe => plain.Pairing {
     outer: recipe.outer.full_name(),
     inner: recipe.inner.full_name(),
     place: recipe.call.before.size,
     order: recipe.call.before + recipe.call.inside + recipe.call.after,
     rank: recipe.rank(),
-  }) == plain.recipes(query.type, entries)
+  }) == plain.recipes(parsed.type, entries)
 
-  for recipe in found { expect_her_type(query, recipe) }
+  for recipe in found { expect_her_type(parsed, recipe) }
 }
 
 // Works from just what's on the card: the line, the two types, the replacements and what's passed.
-fn expect_her_type(query: signature.Signature, recipe: Recipe) {
+fn expect_her_type(parsed: signature.Signature, recipe: Recipe) {
   shown = Map.of(recipe.shown_replacements, each => (each.variable, each.value))
   expect shown.size == recipe.shown_replacements.size
     and shown.keys().all(each => each.owner != :person)
   expect shown.values().all(value => value.variables().all(each => not shown.has(each)))
-  names = spelling.names_for_recipe(query, recipe)
+  names = spelling.names_for_recipe(parsed, recipe)
   expect Set.of(names.values()).size == names.size and shown.keys().all(each => names.has(each))
   expect not recipe.outer.type.variables().any(each => recipe.inner_type().variables().has(each))
 
   line = adapter.recipe_definition(recipe)
   (head, some(body)) = line.cut_text(" = ") else panic("{line} defines nothing")
-  var unused = Map<Text, Type>(), her_result = plain.filled(query.type, shown)
+  var unused = Map<Text, Type>(), her_result = plain.filled(parsed.type, shown)
   for name in head.words().list()[1..] {
     :built(:function, [argument, rest]) = copy her_result else panic("{line} takes too much")
     expect not unused.has(name)

@@ -19,31 +19,31 @@ pub spec fn uses_each_once(call: Call, her_count: Int) -> Bool {
 pub fn Call.place(self, outer: Type) -> Type { outer.arguments()[@before.size] }
 
 // The types that the outer function and the inner one need, in order to be called this way.
-pub fn Call.wanted(self, query: Type, outer: Type) -> (Type, Type) {
-  (hers, place) = (query.arguments(), @place(outer))
+pub fn Call.wanted(self, her_type: Type, outer: Type) -> (Type, Type) {
+  (hers, place) = (her_type.arguments(), @place(outer))
   taken = @before.map(at => hers[at]) + [place] + @after.map(at => hers[at])
-  (types.function(taken, query.returned()), types.function(@inside.map(at => hers[at]), place))
+  (types.function(taken, her_type.returned()), types.function(@inside.map(at => hers[at]), place))
 }
 
 // `passed` is the type that goes from the inner function to the outer one.
 pub type Recipe {
-  pub readonly query: Type,
+  pub readonly her_type: Type,
   pub readonly outer: Entry,
   pub readonly inner: Entry,
   pub readonly call: Call,
   pub readonly shown_replacements: List<Replacement>,
   pub readonly passed: Type,
 }
-  claim uses_each_once(@call, @query.arguments().size)
+  claim uses_each_once(@call, @her_type.arguments().size)
   // With the replacements that she's shown, the inner function takes what it's given, and makes
   // what's passed. The outer takes that among her other arguments, and returns her result.
   claim filled_in(set_apart(@inner.type), @shown_replacements)
-    == curried(types_at(@call.inside, @query, @shown_replacements), @passed)
+    == curried(types_at(@call.inside, @her_type, @shown_replacements), @passed)
   claim filled_in(@outer.type, @shown_replacements) == curried(
-    types_at(@call.before, @query, @shown_replacements)
+    types_at(@call.before, @her_type, @shown_replacements)
       + [@passed]
-      + types_at(@call.after, @query, @shown_replacements),
-    filled_in(@query.returned(), @shown_replacements),
+      + types_at(@call.after, @her_type, @shown_replacements),
+    filled_in(@her_type.returned(), @shown_replacements),
   )
   // Her variables are never replaced. Any other stands for one type, which doesn't contain it.
   claim every shown in @shown_replacements {
@@ -52,8 +52,8 @@ pub type Recipe {
       and not occurs(shown.variable, shown.value)
   }
 
-spec fn types_at(positions: [Int], query: Type, shown: [Replacement]) -> [Type] {
-  positions.map(at => filled_in(query.arguments()[at], shown))
+spec fn types_at(positions: [Int], her_type: Type, shown: [Replacement]) -> [Type] {
+  positions.map(at => filled_in(her_type.arguments()[at], shown))
 }
 
 // No two recipes for one type have the same title.
@@ -85,16 +85,16 @@ spec fn is_renumbered(before: Type, after: Type) -> Bool {
   }
 }
 
-pub fn attempt(query: Type, outer: Entry, inner: Entry, call: Call) -> Recipe? {
-  proved require uses_each_once(call, query.arguments().size)
+pub fn attempt(her_type: Type, outer: Entry, inner: Entry, call: Call) -> Recipe? {
+  proved require uses_each_once(call, her_type.arguments().size)
   claim if result is some(recipe) {
-    recipe.query == query
+    recipe.her_type == her_type
       and recipe.outer == outer
       and recipe.inner == inner
       and recipe.call == call
   }
 
-  (for_outer, for_inner) = call.wanted(query, outer.type)
+  (for_outer, for_inner) = call.wanted(her_type, outer.type)
   spec needed = (for_outer, for_inner)
   wanted: Type = :built(:tuple, [for_outer, for_inner])
   offered: Type = :built(:tuple, [outer.type, set_apart(inner.type)])
@@ -119,14 +119,14 @@ pub fn attempt(query: Type, outer: Entry, inner: Entry, call: Call) -> Recipe? {
   }
 
   // Filling in a whole type is filling in each argument, which is how a Recipe's claims put it.
-  spec hers = query.arguments()
+  spec hers = her_type.arguments()
   proof lemmas.fills_each_argument(call.inside.map(at => hers[at]), place, shown_replacements)
   proof lemmas.fills_each_argument(
     call.before.map(at => hers[at]) + [place] + call.after.map(at => hers[at]),
-    query.returned(),
+    her_type.returned(),
     shown_replacements,
   )
-  Recipe { query, outer, inner, call, shown_replacements, passed }
+  Recipe { her_type, outer, inner, call, shown_replacements, passed }
 }
 
 // What each variable stands for in the end: the outer function's, the inner's and then her blanks.

@@ -13,10 +13,10 @@ fn tried(
   inside: [Int] = [],
   after: [Int] = [],
 ) -> List<Text> {
-  query = signature.parse(typed)
+  parsed = signature.parse(typed)
   recipe =
-    attempt(query.type, entry(outer), entry(inner), Call { before, inside, after }) else return []
-  names = spelling.names_for_recipe(query, recipe)
+    attempt(parsed.type, entry(outer), entry(inner), Call { before, inside, after }) else return []
+  names = spelling.names_for_recipe(parsed, recipe)
   [adapter.recipe_definition(recipe), spelling.text(recipe.passed, names)]
     + recipe.shown_replacements.map(
       each => "{names[each.variable]} = {spelling.text(each.value, names)}"

@@ -19,12 +19,12 @@ pub spec fn has_closest_first(found: [Fit]) -> Bool {
 }
 
 // The sort is stable, so ties stay in the library's order.
-pub fn search(query: Type, entries: [Entry]) -> List<Fit> {
-  spec in_library_order = entries.filter_map(entry => fits.best(query, entry))
+pub fn search(her_type: Type, entries: [Entry]) -> List<Fit> {
+  spec in_library_order = entries.filter_map(entry => fits.best(her_type, entry))
   claim is_permutation(result, in_library_order)
   claim has_exact_first(result)
   claim has_closest_first(result)
   claim keeps_ties(result, in_library_order, (first, second) => first.rank() < second.rank())
 
-  entries.filter_map(entry => fits.best(query, entry)).sorted_by(fit => fit.rank())
+  entries.filter_map(entry => fits.best(her_type, entry)).sorted_by(fit => fit.rank())
 }

@@ -5,9 +5,9 @@ import ./spelling
 
 // Each result on a line, as its group, its name, its adjustments and its replacements.
 fn results(typed: Str) -> List<Text> {
-  query = signature.parse(typed)
-  search(query.type, library.entries).map(fit => {
-    names = spelling.names_for_match(query, fit.wanted, fit.entry.type)
+  parsed = signature.parse(typed)
+  search(parsed.type, library.entries).map(fit => {
+    names = spelling.names_for_match(parsed, fit.wanted, fit.entry.type)
     replacements = fit.shown_replacements()
       .map(each => "{names[each.variable]} = {spelling.text(each.value, names)}")
     adjustments = fit.adjustments.map(adjustment => adjustment.name)
@@ -137,9 +137,9 @@ test "functions on graphs come before those that take anything, whatever fills t
 }
 
 test "replacements that double at each variable are worked out in full" {
-  query =
+  parsed =
     signature.parse("(b,c,d,e,f,g,h,i,j,k)->(a->a,b->b,c->c,d->d,e->e,f->f,g->g,h->h,i->i,j->j)")
-  [fit] = search(query.type, library.entries) else panic("only identity should unify")
+  [fit] = search(parsed.type, library.entries) else panic("only identity should unify")
   expect fit.shown_replacements().map(each => each.value.nested().size).max() == 4083
 }
 

@@ -10,8 +10,8 @@ pub const latin: List<Text> = ["a", "b", "c", "d", "e", "f"]
 pub type Names = Map<Variable, Text>
 
 // Her variables keep the names that she gave them, and every blank is an underscore.
-pub fn names_as_typed(query: Signature) -> Names {
-  Map.of(query.type.variables(), variable => (variable, query.words[variable.number]))
+pub fn names_as_typed(signature: Signature) -> Names {
+  Map.of(signature.type.variables(), variable => (variable, signature.words[variable.number]))
 }
 
 // The library's variables are Greek letters, so that they can't be taken for hers.
@@ -23,21 +23,24 @@ pub fn library_names(offered: Type, letters: [Text] = greek) -> Names {
 
 // Names for both sides of a match, no two of which are alike. `wanted` is her type as it's matched,
 // which may have added blanks.
-pub fn names_for_match(query: Signature, wanted: Type, offered: Type) -> Names {
-  var names = names_as_typed(query)
+pub fn names_for_match(signature: Signature, wanted: Type, offered: Type) -> Names {
+  var names = names_as_typed(signature)
   blanks =
     wanted.variables().filter(variable => variable.owner == :blank).sorted_by(blank => blank.number)
   if blanks.size > 1 {
-    for at, blank in blanks { names[blank] = unused("_{at + 1}", query.words) }
+    for at, blank in blanks { names[blank] = unused("_{at + 1}", signature.words) }
   }
 
-  for variable, letter in library_names(offered) { names[variable] = unused(letter, query.words) }
+  for variable, letter in library_names(offered) {
+    names[variable] = unused(letter, signature.words)
+  }
+
   names
 }
 
 // The outer function's letters come first, and the inner's go on from there.
-pub fn names_for_recipe(query: Signature, recipe: Recipe) -> Names {
-  names_for_match(query, query.type, types.tuple([recipe.outer.type, recipe.inner_type()]))
+pub fn names_for_recipe(signature: Signature, recipe: Recipe) -> Names {
+  names_for_match(signature, signature.type, types.tuple([recipe.outer.type, recipe.inner_type()]))
 }
 
 fn unused(name: Str, taken: [Text]) -> Text {

@@ -3,8 +3,8 @@ import ./samples
 import ./tokens
 
 fn tidied(typed: Str) -> Text {
-  query = signature.parse(typed)
-  text(query.type, names_as_typed(query))
+  parsed = signature.parse(typed)
+  text(parsed.type, names_as_typed(parsed))
 }
 
 expect tidied("((a->b))->(List a->[b])") == "(a → b) → [a] → [b]"
@@ -31,8 +31,8 @@ test "what's written reads back as the same type" (sample: samples.Outer) {
 
 test "no two variables in a match share a name, even if she types in Greek" {
   offered = signature.parse("x -> y", owner: :library).type
-  query = signature.parse("α -> _ -> _1 -> _")
-  names = names_for_match(query, query.type, offered)
+  parsed = signature.parse("α -> _ -> _1 -> _")
+  names = names_for_match(parsed, parsed.type, offered)
   expect names.values() == ["α", "_1'", "_1", "_2", "α'", "β"]
 }
 

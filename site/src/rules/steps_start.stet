@@ -14,31 +14,32 @@ pub data Start {
   is_miscounted: Bool = false,
 }
 
-pub fn choose(query: Type, entry: Entry) -> Start {
+pub fn choose(her_type: Type, entry: Entry) -> Start {
   // The heading and the steps both say that it doesn't fit just when the search leaves it out.
-  spec is_found = fits.best(query, entry) is not none
+  spec is_found = fits.best(her_type, entry) is not none
   claim (result.group is not none) == is_found
   claim (unify(result.wanted, entry.type).conflict is none) == is_found
 
-  fit = fits.best(query, entry) else return nearest_miss(query, entry.type)
+  fit = fits.best(her_type, entry) else return nearest_miss(her_type, entry.type)
   Start { group: fit.group(), arrangement: fit.arrangement, wanted: fit.wanted }
 }
 
 // The search forgives any of these arrangements, so the nearest shows what's really in the way.
-fn nearest_miss(query: Type, offered: Type) -> Start {
+fn nearest_miss(her_type: Type, offered: Type) -> Start {
   claim result.group is none
-  claim result.wanted == query
-    or any way in arrangements.all(query, offered) { result.wanted == way.wanted() }
+  claim result.wanted == her_type
+    or any way in arrangements.all(her_type, offered) { result.wanted == way.wanted() }
 
-  (her_count, its_count) = (query.arguments().size, offered.arguments().size)
-  is_comparable = her_count == its_count or (her_count < its_count and arrangements.is_open(query))
-  ways = arrangements.all(query, offered).filter(way => way.passed.size == its_count)
+  (her_count, its_count) = (her_type.arguments().size, offered.arguments().size)
+  is_comparable =
+    her_count == its_count or (her_count < its_count and arrangements.is_open(her_type))
+  ways = arrangements.all(her_type, offered).filter(way => way.passed.size == its_count)
   nearest = ways.min_by(way => distance(way, offered))
-    else return Start { wanted: query, is_miscounted: not is_comparable }
+    else return Start { wanted: her_type, is_miscounted: not is_comparable }
 
   // The order that she wrote needs no adjustment, so it wins a tie.
-  if is_comparable and misfits(query, offered) <= misfits(nearest.wanted(), offered) {
-    return Start { wanted: query }
+  if is_comparable and misfits(her_type, offered) <= misfits(nearest.wanted(), offered) {
+    return Start { wanted: her_type }
   }
 
   Start { arrangement: nearest, wanted: nearest.wanted() }

@@ -5,21 +5,21 @@ import ./signature
 import ./steps
 import ./tokens
 
-fn expect_plain_start(query: Type, entry: Entry) {
-  start = choose(query, entry)
-  found = search(query, [entry]).first()
+fn expect_plain_start(her_type: Type, entry: Entry) {
+  start = choose(her_type, entry)
+  found = search(her_type, [entry]).first()
   expect start.group == found?.group()
   expect (steps.replay(start.wanted, entry.type).last()?.move is some(:stop(_))) == (found is none)
   expect start.arrangement?.wanted()
-    == if start.wanted == query { none } else { some(start.wanted) }
+    == if start.wanted == her_type { none } else { some(start.wanted) }
   if found is some(fit) {
     expect start.wanted == fit.wanted and not start.is_miscounted
     return
   }
 
-  nearest = plain.nearest_misses(query, entry.type)
+  nearest = plain.nearest_misses(her_type, entry.type)
   expect start.is_miscounted == nearest.is_empty()
-  expect if nearest.is_empty() { start.wanted == query } else { nearest.has(start.wanted) }
+  expect if nearest.is_empty() { start.wanted == her_type } else { nearest.has(start.wanted) }
 }
 
 // Five is one more than is ever rearranged.
@@ -34,11 +34,11 @@ test "every function's steps start as in the plain version" (
   parts = (taken + [if is_open { Inner.leaf(:blank) } else { returned }]).map(
     part => Outer.plain(part).write()
   )
-  query = signature.parse(parts.join(" -> ")).type
+  her_type = signature.parse(parts.join(" -> ")).type
 
   // A tenth of the library for each signature keeps this quick.
   for at in Int(first) % 10..library.entries.size by 10 {
-    expect_plain_start(query, library.entries[at])
+    expect_plain_start(her_type, library.entries[at])
   }
 }
 

@@ -41,20 +41,20 @@ pub view Answer(
   <div>
     <ByName entries={contents.named()}/>
     match @shown.below {
-      :results(query) => {
+      :results(signature) => {
         is_name = contents is :name_and_variable(_, _)
-        if contents is :unfinished(_) { <StillShowing query={query}/> }
-        if is_name { <AlsoVariable query={query}/> }
+        if contents is :unfinished(_) { <StillShowing signature={signature}/> }
+        if is_name { <AlsoVariable signature={signature}/> }
         <Matches
-          query={query}
+          signature={signature}
           is_name={is_name}
-          cautions={cautions.about(typed, query)}
+          cautions={cautions.about(typed, signature)}
           ticks={edit @ticks}
           shows_narrower={edit @shows_narrower}
           on.show_steps={@steps_for = value}
         />
         if @steps_for is some(entry) {
-          <StepsDialog query={query} entry={entry} on.close={@steps_for = none}/>
+          <StepsDialog signature={signature} entry={entry} on.close={@steps_for = none}/>
         }
       }
       :library => <div class="stack">
@@ -66,17 +66,17 @@ pub view Answer(
   </div>
 }
 
-view AlsoVariable(query: Signature) {
+view AlsoVariable(signature: Signature) {
   <p id="also-variable" class="muted">
     "As a type, "
-    <TypeText whole={query.type} names={spelling.names_as_typed(query)}/>
+    <TypeText whole={signature.type} names={spelling.names_as_typed(signature)}/>
     " is a variable."
   </p>
 }
 
-view StillShowing(query: Signature) {
+view StillShowing(signature: Signature) {
   <p id="still-showing" class="muted">
     "Still showing the results for "
-    <TypeText whole={query.type} names={spelling.names_as_typed(query)}/>
+    <TypeText whole={signature.type} names={spelling.names_as_typed(signature)}/>
   </p>
 }

@@ -12,8 +12,8 @@ import ../rules/types { Type }
 import ./type_text { ReplacementText, TypeText }
 import ./wiring { CodeLine, Lengthening, Rearrangement }
 
-pub view Card(query: Signature, fit: Fit, on.show_steps) {
-  names = spelling.names_for_match(query, fit.wanted, fit.entry.type)
+pub view Card(signature: Signature, fit: Fit, on.show_steps) {
+  names = spelling.names_for_match(signature, fit.wanted, fit.entry.type)
 
   <article class="group-{fit.group().name}">
     <header>
@@ -39,8 +39,8 @@ pub view Card(query: Signature, fit: Fit, on.show_steps) {
   </article>
 }
 
-pub view RecipeCard(query: Signature, recipe: Recipe) {
-  names = spelling.names_for_recipe(query, recipe)
+pub view RecipeCard(signature: Signature, recipe: Recipe) {
+  names = spelling.names_for_recipe(signature, recipe)
 
   <article class="recipe" tabindex="-1">
     <h3><Name entry={recipe.outer}/><span>" with "</span><Name entry={recipe.inner}/></h3>

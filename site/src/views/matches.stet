@@ -11,21 +11,21 @@ import ./why_not { WhyNot }
 
 // If her signature is also a function's name, she has found something, even if nothing fits it.
 pub view Matches(
-  query: Signature,
+  signature: Signature,
   is_name: Bool,
   cautions: [Text],
   edit ticks: Text,
   edit shows_narrower: Bool,
   on.show_steps: Entry,
 ) {
-  live unified = search(query.type, library.entries)
+  live unified = search(signature.type, library.entries)
   live found = if @shows_narrower { @unified } else { facets.without_narrower(@unified) }
-  live recipes = pairing.find(query.type, library.entries, @unified)
+  live recipes = pairing.find(signature.type, library.entries, @unified)
   live filters = facets.from_words(@ticks)
   live shown = @filters.keep(@found)
   live shown_recipes = @filters.keep_recipes(@recipes)
   live narrower_count = @unified.count(fit => fit.group() == :narrower)
-  live nearby = nearby_searches.find(query, @found.map(fit => fit.entry.full_name()))
+  live nearby = nearby_searches.find(signature, @found.map(fit => fit.entry.full_name()))
 
   <div class="matches">
     <div class="facets" tabindex="-1">
@@ -59,7 +59,7 @@ pub view Matches(
           <p class="nothing">"The filters hide everything that fits."</p>
         }
       }
-      <Results query={query} shown={@shown} on.show_steps={on.show_steps(value)}/>
+      <Results signature={signature} shown={@shown} on.show_steps={on.show_steps(value)}/>
       if @narrower_count > 0 {
         <p class="narrower">
           "{@narrower_count.with_noun("function fits", "functions fit")} only if your own variables are replaced. "
@@ -68,7 +68,7 @@ pub view Matches(
           </button>
         </p>
       }
-      <Recipes key={query} query={query} shown={@shown_recipes}/>
+      <Recipes key={signature} signature={signature} shown={@shown_recipes}/>
       <Nearby searches={@nearby}/>
       <WhyNot on.pick={on.show_steps(value)}/>
     </div>

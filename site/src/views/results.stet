@@ -32,7 +32,7 @@ table meaning(group: Group) -> Str {
 }
 
 // The fits are drawn in the order that they're given, which is the order that's proved.
-pub view Results(query: Signature, shown: [Fit], on.show_steps: Entry) {
+pub view Results(signature: Signature, shown: [Fit], on.show_steps: Entry) {
   for at, fit in shown key fit.entry.full_name() {
     group = fit.group()
     if at == 0 or shown[at - 1].group() != group {
@@ -41,13 +41,13 @@ pub view Results(query: Signature, shown: [Fit], on.show_steps: Entry) {
         <p>{meaning(group)}</p>
       </hgroup>
     }
-    <Card query={query} fit={fit} on.show_steps={on.show_steps(fit.entry)}/>
+    <Card signature={signature} fit={fit} on.show_steps={on.show_steps(fit.entry)}/>
   }
 }
 
 const first_count = 10
 
-pub view Recipes(query: Signature, shown: [Recipe]) {
+pub view Recipes(signature: Signature, shown: [Recipe]) {
   var shows_all = false
   live drawn_count = if @shows_all { shown.size } else { min(shown.size, first_count) }
 
@@ -58,7 +58,7 @@ pub view Recipes(query: Signature, shown: [Recipe]) {
       <p>"One makes an argument for the other."</p>
     </hgroup>
     for recipe in shown[..@drawn_count] key recipe.title() {
-      <RecipeCard query={query} recipe={recipe}/>
+      <RecipeCard signature={signature} recipe={recipe}/>
     }
     if @drawn_count < shown.size {
       <button

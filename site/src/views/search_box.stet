@@ -47,7 +47,7 @@ pub view SearchBox(edit text: Text, contents: Contents) {
     <p id="reading">
       match contents {
         :empty => "Type what the function takes, an arrow, and what it returns."
-        :signature(query) => "{english.reading(query)}"
+        :signature(signature) => "{english.reading(signature)}"
         :name(named)
           | :name_and_variable(
             named, _,

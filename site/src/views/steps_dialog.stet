@@ -19,9 +19,9 @@ table verdict(group: Group?) -> Str {
   none              => "doesn't fit"
 }
 
-pub view StepsDialog(query: Signature, entry: Entry, on.close) {
-  start = steps_start.choose(query.type, entry)
-  names = spelling.names_for_match(query, start.wanted, entry.type)
+pub view StepsDialog(signature: Signature, entry: Entry, on.close) {
+  start = steps_start.choose(signature.type, entry)
+  names = spelling.names_for_match(signature, start.wanted, entry.type)
 
   <dialog.Dialog class="steps" aria-labelledby="verdict" on.close={on.close()}>
     <header>
@@ -37,7 +37,7 @@ pub view StepsDialog(query: Signature, entry: Entry, on.close) {
       </p>
     }
     if start.is_miscounted {
-      <p class="counts">{english.argument_counts(entry.full_name(), entry.type, query.type)}</p>
+      <p class="counts">{english.argument_counts(entry.full_name(), entry.type, signature.type)}</p>
     }
     <ol>
       for at, step in steps.replay(start.wanted, entry.type) key at {
