@@ -1,6 +1,6 @@
 // Writes the line of code that turns a rearranged function or a recipe into what she asked for.
 import ./arrangements { Arrangement, Grouping }
-import ./recipes { Recipe }
+import ./recipe { Recipe }
 import ./types { Type }
 import ./vocabulary
 

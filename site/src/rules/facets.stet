@@ -1,7 +1,7 @@
 // Narrows the results by module and by the adjustments that they need.
 import ./fits { Adjustment, Fit }
 import ./library
-import ./recipes { Recipe }
+import ./recipe { Recipe }
 import ./search { has_exact_first }
 
 pub table Facet | title: Str {

@@ -1,4 +1,4 @@
-import ./pairing
+import ./recipe_search
 import ./signature
 
 test "every choice can be ticked and unticked through the address, whatever else is" (
@@ -16,7 +16,7 @@ test "a count is what she'd see if that were its facet's only tick" (picks: List
   // This finds something for every choice.
   found = search.search(signature.parse("_ -> a -> _").type, library.entries)
     + search.search(signature.parse("_ -> ([Text], [Float])").type, library.entries)
-  recipes = pairing.find(signature.parse("[Paper] -> [Text]").type, library.entries, [])
+  recipes = recipe_search.find(signature.parse("[Paper] -> [Text]").type, library.entries, [])
   filters = Filters { ticked: picks.map(pick => choices[Int(pick) % choices.size]) }
   for facet in Facet.all {
     options = filters.options(facet, found, recipes)

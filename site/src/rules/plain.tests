@@ -1,5 +1,5 @@
-// A slow, plain search, written from the README. It calls nothing that the real one does, so keep
-// even its smallest helpers apart from the code's.
+// The model: a slow, plain search, written from the README. It calls nothing that the real one
+// does, so keep even its smallest helpers apart from the code's.
 import ./fits { Adjustment }
 import ./library { Entry }
 import ./types { Type, Variable }
@@ -262,10 +262,10 @@ fn call_with(values: [(Int, Type)], groups: [List<Int>], returned: Type) -> Call
 
 // `order` has the positions of her arguments, as they come in the call. The rank is whether a
 // function takes anything, the replacements' size, and the movement.
-pub data Pairing { outer: Text, inner: Text, place: Int, order: List<Int>, rank: (Bool, Int, Int) }
+pub data Recipe { outer: Text, inner: Text, place: Int, order: List<Int>, rank: (Bool, Int, Int) }
 
 // Tries every call of every two functions.
-pub fn recipes(her_type: Type, entries: [Entry]) -> List<Pairing> {
+pub fn recipes(her_type: Type, entries: [Entry]) -> List<Recipe> {
   (hers, her_result) = taken_apart(her_type)
   if hers.size < 1 or hers.size > 4 { return [] }
   for part in hers + [her_result] {
@@ -283,11 +283,11 @@ pub fn recipes(her_type: Type, entries: [Entry]) -> List<Pairing> {
   orders = dealings(List.filled_by(hers.size, at => at))
     .filter(groups => groups.size == hers.size)
     .map(groups => groups.map(group => group[0]))
-  var found = List<Pairing>()
+  var found = List<Recipe>()
   for outer in allowed {
     if solve(her_result, taken_apart(outer.type).1, may_replace_hers: false) is none { continue }
     for inner in allowed {
-      best = pairings(her_type, outer, inner, orders)
+      best = recipes_of_two(her_type, outer, inner, orders)
           .min_by(each => (each.rank, each.place, each.order))
         else continue
       found.insert(found.count(earlier => earlier.rank <= best.rank), best)
@@ -297,11 +297,11 @@ pub fn recipes(her_type: Type, entries: [Entry]) -> List<Pairing> {
   found
 }
 
-fn pairings(her_type: Type, outer: Entry, inner: Entry, orders: [List<Int>]) -> List<Pairing> {
+fn recipes_of_two(her_type: Type, outer: Entry, inner: Entry, orders: [List<Int>]) -> List<Recipe> {
   (hers, her_result) = taken_apart(her_type)
   (places, outer_result) = taken_apart(outer.type)
   inner_arguments = taken_apart(inner.type).0
-  var found = List<Pairing>()
+  var found = List<Recipe>()
   for place, place_type in places {
     given = inner_arguments.size - count_of(place_type)
     if given < 0 or given + places.size - 1 != hers.size { continue }
@@ -320,7 +320,7 @@ fn pairings(her_type: Type, outer: Entry, inner: Entry, orders: [List<Int>]) -> 
 
       for at, first in order { movement += order[at..].count(second => second < first) }
       rank = (are_bare(places) or are_bare(inner_arguments), replaced_size, movement)
-      found.push(Pairing { outer: outer.full_name(), inner: inner.full_name(), place, order, rank })
+      found.push(Recipe { outer: outer.full_name(), inner: inner.full_name(), place, order, rank })
     }
   }
 

@@ -1,5 +1,5 @@
 // Writes types back in the notation.
-import ./recipes { Recipe }
+import ./recipe { Recipe }
 import ./signature { Signature }
 import ./types { Former, Type, Variable }
 

@@ -9,8 +9,8 @@ import ../table_place
 import ./catalog { Catalog }
 import ./matches { Cautions, Matches }
 import ./results { ByName }
-import ./type_text { TypeText }
 import ./steps_dialog { StepsDialog }
+import ./type_text { TypeText }
 
 pub view Answer(
   typed: Str,

@@ -4,7 +4,7 @@ import icons { Icon }
 import ../rules/adapter
 import ../rules/fits { Fit }
 import ../rules/library { Entry }
-import ../rules/recipes { Recipe }
+import ../rules/recipe { Recipe }
 import ../rules/replacing { Replacement }
 import ../rules/signature { Signature }
 import ../rules/spelling { Names }

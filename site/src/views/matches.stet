@@ -2,7 +2,7 @@
 import ../rules/facets { Choice, Facet, Option }
 import ../rules/library { Entry }
 import ../rules/nearby_searches
-import ../rules/pairing
+import ../rules/recipe_search
 import ../rules/search { search }
 import ../rules/signature { Signature }
 import ./nearby { Nearby }
@@ -20,7 +20,7 @@ pub view Matches(
 ) {
   live unified = search(signature.type, library.entries)
   live found = if @shows_narrower { @unified } else { facets.without_narrower(@unified) }
-  live recipes = pairing.find(signature.type, library.entries, @unified)
+  live recipes = recipe_search.find(signature.type, library.entries, @unified)
   live filters = facets.from_words(@ticks)
   live shown = @filters.keep(@found)
   live shown_recipes = @filters.keep_recipes(@recipes)

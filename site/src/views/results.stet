@@ -2,7 +2,7 @@
 // headings.
 import ../rules/fits { Fit, Group }
 import ../rules/library { Entry }
-import ../rules/recipes { Recipe }
+import ../rules/recipe { Recipe }
 import ../rules/signature { Signature }
 import ./card { Card, NamedCard, RecipeCard }
 

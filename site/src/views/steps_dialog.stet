@@ -2,12 +2,12 @@
 import icons { Icon }
 import widgets/dialog
 import ../rules/english
-import ../rules/steps_start
 import ../rules/fits { Group }
 import ../rules/library { Entry }
 import ../rules/signature { Signature }
 import ../rules/spelling { Names }
 import ../rules/steps { Move, Step }
+import ../rules/steps_start
 import ./type_text { Spans, TypeText }
 import ./wiring { Lengthening }
 

@@ -1,9 +1,9 @@
 // Compares the recipes with the plain version's, and checks each line of code as a compiler would.
 import ./adapter
 import ./library { Entry }
-import ./pairing
 import ./plain
-import ./recipes { Recipe }
+import ./recipe { Recipe }
+import ./recipe_search
 import ./samples { Outer }
 import ./search { search }
 import ./signature
@@ -12,13 +12,13 @@ import ./tokens
 import ./types { Type, Variable }
 
 fn found_for(her_type: Type, entries: [Entry]) -> List<Recipe> {
-  pairing.find(her_type, entries, search(her_type, entries))
+  recipe_search.find(her_type, entries, search(her_type, entries))
 }
 
 fn expect_agreement(typed: Str, entries: [Entry]) {
   parsed = signature.parse(typed)
   found = found_for(parsed.type, entries)
-  expect found.map(recipe => plain.Pairing {
+  expect found.map(recipe => plain.Recipe {
     outer: recipe.outer.full_name(),
     inner: recipe.inner.full_name(),
     place: recipe.call.before.size,

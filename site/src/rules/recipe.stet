@@ -1,4 +1,4 @@
-// Whether two functions do the job together, when they're called in one particular way.
+// One recipe: whether two functions do the job together, when they're called in one particular way.
 import ./arrangements
 import ./fits
 import ./lemmas { curried, weight }

@@ -2,7 +2,7 @@
 import ./arrangements
 import ./fits { Fit }
 import ./library { Entry }
-import ./recipes { Call, Recipe, uses_each_once }
+import ./recipe { Call, Recipe, attempt, set_apart, uses_each_once }
 import ./replacing { apply }
 import ./types { Type }
 import ./unification { unify }
@@ -26,7 +26,7 @@ pub fn find(her_type: Type, entries: [Entry], singles: [Fit]) -> List<Recipe> {
   usable = entries.filter(entry => is_usable(entry, singles))
   inners = usable.map(entry => Inner {
     entry,
-    type: recipes.set_apart(entry.type),
+    type: set_apart(entry.type),
     argument_count: entry.type.arguments().size,
   })
 
@@ -94,7 +94,7 @@ fn best(her_type: Type, outer: Entry, inner: Inner, openings: [Opening]) -> Reci
   var closest: Recipe? = none
   for opening in openings {
     if not opening.suits(inner) { continue }
-    recipe = recipes.attempt(her_type, outer, inner.entry, opening.call) else continue
+    recipe = attempt(her_type, outer, inner.entry, opening.call) else continue
     if closest is some(known) and known.rank() <= recipe.rank() { continue }
     closest = recipe
   }
