@@ -1,11 +1,12 @@
 import ./fits
+import ./helpers { entry_called }
 import ./library
 import ./samples
 import ./signature
 import ./tokens
 
 fn adapted(typed: Str, name: Str) -> Text? {
-  fit = try fits.best(signature.parse(typed).type, try library.find(name))
+  fit = try fits.best(signature.parse(typed).type, entry_called(name))
   definition(name, try fit.shown_arrangement())
 }
 
@@ -59,10 +60,8 @@ test "the line takes her arguments, and passes each value once as the function n
   slips: samples.Slips,
 ) {
   for entry in library.entries {
-    typed = samples.misremembered(entry.type, slips)
-    if tokens.split(typed).size > tokens.max_tokens { continue }  // The page refuses these.
-    her_type = signature.parse(typed).type
-    fit = fits.best(her_type, entry) else continue
+    parsed = samples.misremembered(entry.type, slips) else continue
+    fit = fits.best(parsed.type, entry) else continue
     way = fit.arrangement else continue
 
     line = definition("M.f", way)
@@ -72,7 +71,7 @@ test "the line takes her arguments, and passes each value once as the function n
       (head.strip_prefix("wanted"), tail.strip_suffix(closing)) else panic("can't read {line}")
     added = way.values[way.values.size - way.added_count..]
     expect added.all(value => value is :variable(blank) and blank.owner == :blank)
-    expect argument_types(taken, way.values) == her_type.arguments() + added
+    expect argument_types(taken, way.values) == parsed.type.arguments() + added
     expect argument_types(passed, way.values) == fit.wanted.arguments()
     expect names_in(taken) == names_in(passed) and Set.of(names_in(taken)).size == way.values.size
   }

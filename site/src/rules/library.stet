@@ -33,10 +33,6 @@ fn read_entry(module: Str, line: Str) -> Entry? {
   Entry { module, name, type: parsed.type, summary }
 }
 
-pub fn find(full_name: Str) -> Entry? {
-  entries.first_where(entry => entry.full_name() == full_name)
-}
-
 // A name that's typed in full comes first, so that it isn't pushed out. Then come the shortest.
 pub fn named_like(typed: Str) -> List<Entry> {
   wanted = typed.trim().lower_ascii()

@@ -1,8 +1,9 @@
+import ./helpers { entry_called }
 import ./spelling
 import ./vocabulary
 
 test "an entry is read whole" {
-  unzip = find("List.unzip") else panic("it's missing")
+  unzip = entry_called("List.unzip")
   expect unzip.summary == "Splits a list of pairs into a pair of lists."
   expect spelling.text(unzip.type, spelling.library_names(unzip.type)) == "[(α, β)] → ([α], [β])"
 }

@@ -1,8 +1,7 @@
 import ./adapter
+import ./helpers { entry_called }
 import ./signature
 import ./spelling
-
-fn entry(name: Str) -> Entry { library.find(name) else panic("there's no {name}") }
 
 // The line of code, the type that's passed, and then the replacements.
 fn tried(
@@ -14,8 +13,12 @@ fn tried(
   after: [Int] = [],
 ) -> List<Text> {
   parsed = signature.parse(typed)
-  recipe =
-    attempt(parsed.type, entry(outer), entry(inner), Call { before, inside, after }) else return []
+  recipe = attempt(parsed.type, entry_called(outer), entry_called(inner), Call {
+    before,
+    inside,
+    after,
+  }) else return []
+
   names = spelling.names_for_recipe(parsed, recipe)
   [adapter.recipe_definition(recipe), spelling.text(recipe.passed, names)]
     + recipe.shown_replacements.map(

@@ -1,10 +1,6 @@
 import ./adapter
-import ./search { search }
+import ./helpers { recipes_for }
 import ./signature
-
-pub fn recipes_for(her_type: Type) -> List<Recipe> {
-  find(her_type, library.entries, search(her_type, library.entries))
-}
 
 fn lines(typed: Str) -> List<Text> {
   recipes_for(signature.parse(typed).type).map(recipe => adapter.recipe_definition(recipe))

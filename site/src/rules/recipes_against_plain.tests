@@ -1,23 +1,16 @@
 // Compares the recipes with the plain version's, and checks each line of code as a compiler would.
 import ./adapter
+import ./helpers { recipes_for }
 import ./library { Entry }
 import ./plain
 import ./recipe { Recipe }
-import ./recipe_search
 import ./samples { Outer }
-import ./search { search }
-import ./signature
+import ./signature { Signature }
 import ./spelling
-import ./tokens
 import ./types { Type, Variable }
 
-fn found_for(her_type: Type, entries: [Entry]) -> List<Recipe> {
-  recipe_search.find(her_type, entries, search(her_type, entries))
-}
-
-fn expect_agreement(typed: Str, entries: [Entry]) {
-  parsed = signature.parse(typed)
-  found = found_for(parsed.type, entries)
+fn expect_agreement(parsed: Signature, entries: [Entry]) {
+  found = recipes_for(parsed.type, entries)
   expect found.map(recipe => plain.Recipe {
     outer: recipe.outer.full_name(),
     inner: recipe.inner.full_name(),
@@ -30,7 +23,7 @@ fn expect_agreement(typed: Str, entries: [Entry]) {
 }
 
 // Works from just what's on the card: the line, the two types, the replacements and what's passed.
-fn expect_her_type(parsed: signature.Signature, recipe: Recipe) {
+fn expect_her_type(parsed: Signature, recipe: Recipe) {
   shown = Map.of(recipe.shown_replacements, each => (each.variable, each.value))
   expect shown.size == recipe.shown_replacements.size
     and shown.keys().all(each => each.owner != :person)
@@ -90,7 +83,7 @@ test "the recipes for loose signatures are the plain version's" {
     "Float -> [_] -> Int -> [Float]",
     "Int -> Int -> Text -> Char -> Text",
   )
-  expect_agreement(typed, library.entries)
+  expect_agreement(signature.parse(typed), library.entries)
 }
 
 // A function that suits the outer one's place, and the type that the two have together.
@@ -120,9 +113,8 @@ test "a type that's near that of two functions has the plain version's recipes" 
     (inner, together) = partner(outer, place, start) else continue
     entries = library.entries.filter(entry => entry == outer or entry == inner)
     for count in 0..=slips.size {
-      typed = samples.misremembered(together, slips[..count])
-      if tokens.split(typed).size > tokens.max_tokens { continue }  // The page refuses these.
-      expect_agreement(typed, entries)
+      parsed = samples.misremembered(together, slips[..count]) else continue
+      expect_agreement(parsed, entries)
     }
   }
 }
@@ -131,7 +123,7 @@ test "renaming changes neither the recipes nor their order" (taken: Outer, retur
   odd: List<Text> = ["β", "a", "int"]
   usual = signature.parse("{taken.write()} -> {returned.write()}")
   renamed = signature.parse("{taken.write(letters: odd)} -> {returned.write(letters: odd)}")
-  found = found_for(renamed.type, library.entries)
-  expect found == found_for(usual.type, library.entries)
+  found = recipes_for(renamed.type)
+  expect found == recipes_for(usual.type)
   for recipe in found { expect_her_type(renamed, recipe) }
 }

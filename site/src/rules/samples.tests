@@ -1,5 +1,7 @@
 // Generated signatures. They use few names, so that the same ones often meet.
+import ./signature { Signature }
 import ./spelling
+import ./tokens
 import ./types { Type }
 
 pub type Letter = first | second | third
@@ -20,6 +22,9 @@ pub type Outer =
   | triple(Inner, Inner, Inner)
   | maybe(Inner)
   | function(Inner, Inner)
+
+// Five is one more than is ever rearranged.
+pub type Arguments = List<Inner> where it.size <= 5
 
 pub const usual_letters: List<Text> = ["a", "b", "c"]
 
@@ -68,8 +73,9 @@ pub type Slip =
 
 pub type Slips = List<Slip> where it.size <= 5
 
-// What she might type if she half remembered the function.
-pub fn misremembered(offered: Type, slips: [Slip]) -> Text {
+// What she might type if she half remembered the function, or none if the page would refuse that as
+// too long.
+pub fn misremembered(offered: Type, slips: [Slip]) -> Signature? {
   var names = spelling.library_names(offered, letters: spelling.latin)
   var arguments = offered.arguments(), returned = offered.returned()
   for slip in slips {
@@ -104,7 +110,8 @@ pub fn misremembered(offered: Type, slips: [Slip]) -> Text {
     }
   }
 
-  spelling.text(types.function(arguments, returned), names)
+  typed = spelling.text(types.function(arguments, returned), names)
+  if tokens.split(typed).size > tokens.max_tokens { none } else { signature.parse(typed) }
 }
 
 // Making its two sides the same gives each variable as many of the one before as `factors` says.

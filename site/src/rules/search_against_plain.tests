@@ -2,11 +2,10 @@
 import ./fits { Fit, Group }
 import ./library
 import ./plain
-import ./samples { Inner, Outer }
+import ./samples { Arguments, Inner, Outer }
 import ./search { search }
 import ./signature
 import ./spelling
-import ./tokens
 import ./types { Type, Variable }
 
 // Whether `pattern` turns into `target` when only the pattern's variables are replaced.
@@ -81,9 +80,6 @@ test "the results for one argument are the plain version's" (taken: Outer, retur
   expect_agreement(signature.parse("{taken.write()} -> {returned.write()}").type)
 }
 
-// Five is one more than is ever rearranged.
-type Arguments = List<Inner> where it.size <= 5
-
 test "the results for several arguments are the plain version's" (
   taken: Arguments,
   returned: Inner,
@@ -124,9 +120,7 @@ test "each function fits a type that's near its own just as in the plain version
   slips: samples.Slips,
 ) {
   for entry in library.entries {
-    typed = samples.misremembered(entry.type, slips)
-    if tokens.split(typed).size > tokens.max_tokens { continue }  // The page refuses these.
-    parsed = signature.parse(typed)
+    parsed = samples.misremembered(entry.type, slips) else continue
     fit = fits.best(parsed.type, entry)
     expected = plain.search(parsed.type, [entry])
     expect (fit is none) == expected.is_empty()
@@ -187,9 +181,8 @@ test "with a blank result and some of a function's own arguments, their order do
   slips: samples.Slips,
 ) {
   for entry in library.entries {
-    typed = samples.misremembered(entry.type, slips + [:forget_result])
-    if tokens.split(typed).size > tokens.max_tokens { continue }  // The page refuses these.
-    expect_found_in_any_order(signature.parse(typed).type, entry)
+    parsed = samples.misremembered(entry.type, slips + [:forget_result]) else continue
+    expect_found_in_any_order(parsed.type, entry)
   }
 }
 

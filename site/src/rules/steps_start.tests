@@ -1,9 +1,8 @@
 import ./plain
-import ./samples { Inner, Outer }
+import ./samples { Arguments, Inner, Outer }
 import ./search { search }
 import ./signature
 import ./steps
-import ./tokens
 
 fn expect_plain_start(her_type: Type, entry: Entry) {
   start = choose(her_type, entry)
@@ -21,9 +20,6 @@ fn expect_plain_start(her_type: Type, entry: Entry) {
   expect start.is_miscounted == nearest.is_empty()
   expect if nearest.is_empty() { start.wanted == her_type } else { nearest.has(start.wanted) }
 }
-
-// Five is one more than is ever rearranged.
-type Arguments = List<Inner> where it.size <= 5
 
 test "every function's steps start as in the plain version" (
   taken: Arguments,
@@ -48,9 +44,8 @@ test "each function's steps start as in the plain version, for a type that's nea
 ) {
   for at in Int(first) % 5..library.entries.size by 5 {
     entry = library.entries[at]
-    typed = samples.misremembered(entry.type, slips)
-    if tokens.split(typed).size > tokens.max_tokens { continue }  // The page refuses these.
-    expect_plain_start(signature.parse(typed).type, entry)
+    parsed = samples.misremembered(entry.type, slips) else continue
+    expect_plain_start(parsed.type, entry)
   }
 }
 
