@@ -86,7 +86,6 @@ spec fn is_asked_for(fit: Fit, ticked: [Choice]) -> Bool {
 
 pub fn Filters.keep(self, found: [Fit]) -> List<Fit> {
   claim if has_exact_first(found) { has_exact_first(result) }
-  claim if @ticked.is_empty() { result == found }
   claim result == found.filter(fit => is_asked_for(fit, @ticked))
 
   found.filter(fit => @passes_both(fit_tags(fit)))
@@ -100,7 +99,6 @@ spec fn is_recipe_asked_for(recipe: Recipe, ticked: [Choice]) -> Bool {
 }
 
 pub fn Filters.keep_recipes(self, recipes: [Recipe]) -> List<Recipe> {
-  claim if @ticked.is_empty() { result == recipes }
   claim result == recipes.filter(recipe => is_recipe_asked_for(recipe, @ticked))
 
   recipes.filter(recipe => @passes_both(recipe_tags(recipe)))
