@@ -10,7 +10,7 @@ pub table Facet | title: Str {
 }
 
 // Something that can be ticked.
-pub type Choice = unadjusted | needs(Adjustment) | module(Text)
+pub type Choice = unadjusted | needs(Adjustment) | two_functions | module(Text)
 
 fn Choice.facet(self) -> Facet {
   if self is :module(_) { :module } else { :adjustment }
@@ -20,35 +20,35 @@ pub fn Choice.label(self) -> Text {
   match self {
     :unadjusted => "None"
     :needs(adjustment) => adjustment.label
+    :two_functions => "Two functions"
     :module(name) => name
   }
 }
 
+// What stands for it in the address.
 fn Choice.word(self) -> Text {
-  if self is :needs(adjustment) { adjustment.name } else { @label() }
+  match self {
+    :needs(adjustment) => adjustment.name
+    :two_functions => "combined"
+    else => @label()
+  }
 }
 
-// All that the facets know of a single function or a recipe.
-data Tags { adjustments: List<Adjustment>, modules: List<Text> }
+// The choices that let a single function or a recipe through.
+type Tags = List<Choice>
 
 fn fit_tags(fit: Fit) -> Tags {
-  Tags { adjustments: fit.adjustments, modules: [fit.entry.module] }
+  if fit.adjustments.is_empty() { return [:unadjusted, :module(fit.entry.module)] }
+  fit.adjustments.map(adjustment => Choice.needs(adjustment)) + [Choice.module(fit.entry.module)]
 }
 
 fn recipe_tags(recipe: Recipe) -> Tags {
-  Tags { adjustments: [:combined], modules: [recipe.outer.module, recipe.inner.module] }
-}
-
-fn Choice.admits(self, tags: Tags) -> Bool {
-  match self {
-    :unadjusted => tags.adjustments.is_empty()
-    :needs(adjustment) => tags.adjustments.has(adjustment)
-    :module(name) => tags.modules.has(name)
-  }
+  [:two_functions, :module(recipe.outer.module), :module(recipe.inner.module)]
 }
 
 const choices: List<Choice> = [Choice.unadjusted]
   + Adjustment.all.map(adjustment => Choice.needs(adjustment))
+  + [Choice.two_functions]
   + library.modules.map(name => Choice.module(name))
 
 pub data Filters { ticked: List<Choice> }
@@ -68,7 +68,7 @@ pub fn Filters.words_after_toggling(self, toggled: Choice) -> Text {
 // A facet with no ticks lets everything through, and otherwise any one of its ticks will do.
 fn Filters.passes(self, facet: Facet, tags: Tags) -> Bool {
   @ticked.all(choice => choice.facet() != facet)
-    or @ticked.any(choice => choice.facet() == facet and choice.admits(tags))
+    or @ticked.any(choice => choice.facet() == facet and tags.has(choice))
 }
 
 fn Filters.passes_both(self, tags: Tags) -> Bool {
@@ -95,7 +95,7 @@ spec fn is_recipe_asked_for(recipe: Recipe, ticked: [Choice]) -> Bool {
   has_module = ticked.all(choice => choice is not :module(_))
     or ticked.has(:module(recipe.outer.module))
     or ticked.has(:module(recipe.inner.module))
-  has_module and (ticked.all(choice => choice is :module(_)) or ticked.has(:needs(:combined)))
+  has_module and (ticked.all(choice => choice is :module(_)) or ticked.has(:two_functions))
 }
 
 pub fn Filters.keep_recipes(self, recipes: [Recipe]) -> List<Recipe> {
@@ -119,10 +119,10 @@ pub fn Filters.options(self, facet: Facet, found: [Fit], recipes: [Recipe]) -> L
   other: Facet = if facet == :module { :adjustment } else { :module }
   choices
     .filter(choice => choice.facet() == facet)
-    .filter(choice => @ticked.has(choice) or all.any(tags => choice.admits(tags)))
+    .filter(choice => @ticked.has(choice) or all.any(tags => tags.has(choice)))
     .map(choice => Option {
       choice,
-      count: all.count(tags => choice.admits(tags) and @passes(other, tags)),
+      count: all.count(tags => tags.has(choice) and @passes(other, tags)),
       is_ticked: @ticked.has(choice),
     })
 }

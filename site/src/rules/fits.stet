@@ -13,7 +13,6 @@ pub table Adjustment | label: Str {
   regrouped          | "Tuple packed or opened"
   swapped            | "Result swapped"
   narrowed           | "Your type narrowed"
-  combined           | "Two functions"
 }
 
 // The groups are in the order that they rank. A narrower function unifies with her signature, but
@@ -36,8 +35,6 @@ pub type Fit {
   // So is she if the function's variables are more than renamed, or anything is rearranged.
   claim @adjustments.has(:specialized) == not only_renames(@replacements, @entry.type)
   claim moves_values(@adjustments) == (@arrangement is not none)
-  // That one is for recipes.
-  claim not @adjustments.has(:combined)
 
 spec fn moves_values(adjustments: [Adjustment]) -> Bool {
   adjustments.has(:reordered) or adjustments.has(:regrouped) or adjustments.has(:swapped)
