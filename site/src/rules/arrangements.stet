@@ -50,13 +50,7 @@ pub spec fn crossed_pairs(passed: Grouping) -> Int {
   range_list(0, order.size).sum(at => order[..at].count(earlier => earlier > order[at]))
 }
 
-pub fn Arrangement.crossings(self) -> Int {
-  claim result == crossed_pairs(@passed)
-
-  crossings_in(@passed)
-}
-
-pub fn crossings_in(passed: Grouping) -> Int {
+pub fn crossings(passed: Grouping) -> Int {
   claim result == crossed_pairs(passed)
 
   order = passed.flat_map(group => group)
@@ -67,13 +61,13 @@ pub fn crossings_in(passed: Grouping) -> Int {
 
 // Swapping the result takes another call, so it counts for more than exchanging two arguments.
 pub fn Arrangement.movement(self) -> Int {
-  @crossings() + (if @swaps_result { 2 } else { 0 })
+  crossings(@passed) + (if @swaps_result { 2 } else { 0 })
 }
 
 pub fn Arrangement.regroups(self) -> Bool { @passed.any(group => not @given.has(group.sorted())) }
 
 pub fn Arrangement.changes_anything(self) -> Bool {
-  @swaps_result or @crossings() > 0 or @regroups()
+  @swaps_result or crossings(@passed) > 0 or @regroups()
 }
 
 // A blank result leaves open how many arguments come after hers.

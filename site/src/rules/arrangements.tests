@@ -6,7 +6,7 @@ fn tried(typed: Str, offered: Str) -> List<Text> {
   parsed = signature.parse(typed)
   all(parsed.type, signature.parse(offered).type).map(way => {
     wanted = spelling.text(way.wanted(), spelling.names_as_typed(parsed))
-    "{wanted}, {way.crossings()}{if way.regroups() { ", regrouped" } else { "" }}"
+    "{wanted}, {crossings(way.passed)}{if way.regroups() { ", regrouped" } else { "" }}"
   })
 }
 

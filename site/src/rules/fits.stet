@@ -178,7 +178,7 @@ fn attempt(wanted: Type, entry: Entry, arrangement: read Arrangement?) -> Fit? {
 
 pub fn adjustments_for(way: Arrangement) -> List<Adjustment> {
   var adjustments = List<Adjustment>()
-  if way.crossings() > 0 { adjustments.push(:reordered) }
+  if arrangements.crossings(way.passed) > 0 { adjustments.push(:reordered) }
   if way.regroups() { adjustments.push(:regrouped) }
   if way.swaps_result { adjustments.push(:swapped) }
   adjustments

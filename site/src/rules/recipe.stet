@@ -165,7 +165,7 @@ pub fn Recipe.rank(self) -> (Bool, Int, Int) {
 
   claim result.2 == arrangements.crossed_pairs([@call.before, @call.inside, @call.after])
 
-  movement = arrangements.crossings_in([@call.before, @call.inside, @call.after])
+  movement = arrangements.crossings([@call.before, @call.inside, @call.after])
   (
     takes_anything(@outer) or takes_anything(@inner),
     fits.replaced_size(@shown_replacements),
