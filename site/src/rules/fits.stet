@@ -202,7 +202,6 @@ pub fn Fit.group(self) -> Group {
   if @adjustments.is_empty() { :exact } else { :general }
 }
 
-// What each variable stands for in the end, with the function's first.
 pub fn Fit.shown_replacements(self) -> List<Replacement> {
   claim every shown in result {
     shown.value == applied(:variable(shown.variable), @replacements)
@@ -213,11 +212,28 @@ pub fn Fit.shown_replacements(self) -> List<Replacement> {
   claim filled_in(@wanted, result) == applied(@wanted, @replacements)
   claim filled_in(@entry.type, result) == filled_in(@wanted, result)
 
-  found = (@entry.type.variables() + @wanted.variables().sorted_by(variable => variable.number))
-    .map(variable => Replacement { variable, value: apply(:variable(variable), @replacements) })
+  shown_for([@entry.type, @wanted], @replacements)
+}
+
+// What each variable in these types stands for in the end, for a single function or a recipe. The
+// library's come first, and then hers and her blanks, each in the order that they're written.
+pub fn shown_for(wholes: [Type], replacements: [Replacement]) -> List<Replacement> {
+  claim every shown in result {
+    shown.value == applied(:variable(shown.variable), replacements)
+      and shown.value != :variable(shown.variable)
+  }
+
+  claim every whole in wholes { filled_in(whole, result) == applied(whole, replacements) }
+
+  found = Type.built(:tuple, wholes)
+    .variables()
+    .sorted_by(variable => (variable.owner != :library, variable.number))
+    .map(variable => Replacement { variable, value: apply(:variable(variable), replacements) })
     .filter(replacement => replacement.value != :variable(replacement.variable))
-  proof lemmas.variables_decide_the_whole(@wanted, found, @replacements)
-  proof lemmas.variables_decide_the_whole(@entry.type, found, @replacements)
+  prove every whole in wholes { filled_in(whole, found) == applied(whole, replacements) } by {
+    lemmas.variables_decide_the_whole(whole, found, replacements)
+  }
+
   found
 }
 

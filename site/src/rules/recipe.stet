@@ -105,7 +105,7 @@ pub fn attempt(her_type: Type, outer: Entry, inner: Entry, call: Call) -> Recipe
   }
 
   place = call.place(outer.type)
-  shown_replacements = replacements_in([offered, wanted, place], found.replacements)
+  shown_replacements = fits.shown_for([offered, wanted, place], found.replacements)
   passed = apply(place, found.replacements)
 
   // The replacements that are shown make each function's type the one that the call needs.
@@ -127,27 +127,6 @@ pub fn attempt(her_type: Type, outer: Entry, inner: Entry, call: Call) -> Recipe
     shown_replacements,
   )
   Recipe { her_type, outer, inner, call, shown_replacements, passed }
-}
-
-// What each variable stands for in the end: the outer function's, the inner's and then her blanks.
-fn replacements_in(wholes: [Type], replacements: [Replacement]) -> List<Replacement> {
-  claim every shown in result {
-    shown.value == applied(:variable(shown.variable), replacements)
-      and shown.value != :variable(shown.variable)
-  }
-
-  claim every whole in wholes { filled_in(whole, result) == applied(whole, replacements) }
-
-  found = Type.built(:tuple, wholes)
-    .variables()
-    .sorted_by(variable => (variable.owner != :library, variable.number))
-    .map(variable => Replacement { variable, value: apply(:variable(variable), replacements) })
-    .filter(replacement => replacement.value != :variable(replacement.variable))
-  prove every whole in wholes { filled_in(whole, found) == applied(whole, replacements) } by {
-    lemmas.variables_decide_the_whole(whole, found, replacements)
-  }
-
-  found
 }
 
 // Lower is better. A function that takes anything fits almost anywhere, and is seldom what she
