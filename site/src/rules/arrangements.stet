@@ -116,11 +116,9 @@ fn Arrangement.packs_added_blank(self) -> Bool {
 
 // The result becomes a new blank too, so that the numbers still rise from left to right.
 fn with_blanks(her_type: Type, count: Int) -> Type {
-  last_used = her_type.variables().map(variable => variable.number).max() else 0
-  blanks = List.filled_by(count + 1, at => Type.variable(Variable {
-    owner: :blank,
-    number: last_used + 1 + at,
-  }))
+  first = her_type.next_number()
+  blanks =
+    List.filled_by(count + 1, at => Type.variable(Variable { owner: :blank, number: first + at }))
 
   types.function(her_type.arguments() + blanks[..count], blanks[count])
 }

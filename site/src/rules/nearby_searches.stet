@@ -4,18 +4,19 @@ import ./library
 import ./search { search }
 import ./signature { Signature, reading_of }
 import ./spelling
-import ./tokens
 import ./types { Type, Variable }
 
 // `finds` has the functions that the changed signature finds and hers doesn't.
 pub data NearbySearch { reason: Text, signature: Text, finds: List<Text> }
 
-// No blank that she types can have this number.
-const new_blank = Variable { owner: :blank, number: tokens.max_tokens }
+// The blank that's put after a type with no arrow.
+fn new_blank(her_type: Type) -> Variable {
+  Variable { owner: :blank, number: her_type.next_number() }
+}
 
 pub fn find(signature: Signature, already_found: [Text]) -> List<NearbySearch> {
   var names = spelling.names_as_typed(signature)
-  names[new_blank] = "_"
+  names[new_blank(signature.type)] = "_"
   candidates(signature.type)
     .map(((reason, changed)) => NearbySearch {
       reason,
@@ -59,7 +60,9 @@ fn with_inner_pairs_turned(whole: Type) -> Type {
 fn other_answers(her_type: Type) -> List<(Text, Type)> {
   (arguments, returned) = (her_type.arguments(), her_type.returned())
   if arguments.is_empty() {
-    return [("If this is what you have", types.function([her_type], :variable(new_blank)))]
+    return [
+      ("If this is what you have", types.function([her_type], :variable(new_blank(her_type)))),
+    ]
   }
 
   if returned is :built(:named("Maybe"), [inner]) {

@@ -4,7 +4,6 @@ import ./fits
 import ./lemmas { curried, weight }
 import ./library { Entry }
 import ./replacing { Replacement, applied, apply, filled_in, occurs }
-import ./tokens
 import ./types { Type, Variable }
 import ./unification { unify }
 
@@ -37,7 +36,7 @@ pub type Recipe {
   claim uses_each_once(@call, @her_type.arguments().size)
   // With the replacements that she's shown, the inner function takes what it's given, and makes
   // what's passed. The outer takes that among her other arguments, and returns her result.
-  claim filled_in(set_apart(@inner.type), @shown_replacements)
+  claim filled_in(set_apart(@inner.type, @outer.type.next_number()), @shown_replacements)
     == curried(types_at(@call.inside, @her_type, @shown_replacements), @passed)
   claim filled_in(@outer.type, @shown_replacements) == curried(
     types_at(@call.before, @her_type, @shown_replacements)
@@ -59,28 +58,27 @@ spec fn types_at(positions: [Int], her_type: Type, shown: [Replacement]) -> [Typ
 // No two recipes for one type have the same title.
 pub fn Recipe.title(self) -> Text { "{@outer.full_name()} with {@inner.full_name()}" }
 
-pub fn Recipe.inner_type(self) -> Type { set_apart(@inner.type) }
+pub fn Recipe.inner_type(self) -> Type { set_apart(@inner.type, @outer.type.next_number()) }
 
-// Gives the inner function variables of its own, even if it's the outer one too. No variable that's
-// read from a signature has so high a number.
-pub fn set_apart(whole: Type) -> Type {
-  claim is_renumbered(whole, result)
+// Gives the inner function variables of its own, even if it's the outer one too, by numbering them
+// from `first`.
+pub fn set_apart(whole: Type, first: Int) -> Type {
+  claim is_renumbered(whole, result, first)
 
   match whole {
-    :variable(variable) =>
-      :variable(Variable { ..variable, number: variable.number + tokens.max_tokens })
-    :built(former, parts) => :built(former, parts.map(part => set_apart(part)))
+    :variable(variable) => :variable(Variable { ..variable, number: first + variable.number })
+    :built(former, parts) => :built(former, parts.map(part => set_apart(part, first)))
   }
 }
 
-// The same type, but for every variable's number going up by one fixed amount.
-spec fn is_renumbered(before: Type, after: Type) -> Bool {
+// The same type, but for every variable's number going up by one amount.
+spec fn is_renumbered(before: Type, after: Type, amount: Int) -> Bool {
   match (before, after) {
     (:variable(first), :variable(second)) =>
-      second.owner == first.owner and second.number == first.number + tokens.max_tokens
+      second.owner == first.owner and second.number == first.number + amount
     (:built(former, parts), :built(other_former, others)) => former == other_former
       and parts.size == others.size
-      and every at in 0..parts.size { is_renumbered(parts[at], others[at]) }
+      and every at in 0..parts.size { is_renumbered(parts[at], others[at], amount) }
     else => false
   }
 }
@@ -96,8 +94,9 @@ pub fn attempt(her_type: Type, outer: Entry, inner: Entry, call: Call) -> Recipe
 
   (for_outer, for_inner) = call.wanted(her_type, outer.type)
   spec needed = (for_outer, for_inner)
+  first = outer.type.next_number()
   wanted: Type = :built(:tuple, [for_outer, for_inner])
-  offered: Type = :built(:tuple, [outer.type, set_apart(inner.type)])
+  offered: Type = :built(:tuple, [outer.type, set_apart(inner.type, first)])
   found = unify(wanted, offered)
   if found.conflict is not none
       or found.replacements.any(replacement => replacement.variable.owner == :person) {
@@ -111,7 +110,7 @@ pub fn attempt(her_type: Type, outer: Entry, inner: Entry, call: Call) -> Recipe
   // The replacements that are shown make each function's type the one that the call needs.
   prove filled_in(needed.0, shown_replacements) == filled_in(outer.type, shown_replacements)
   prove filled_in(needed.1, shown_replacements)
-    == filled_in(set_apart(inner.type), shown_replacements)
+    == filled_in(set_apart(inner.type, first), shown_replacements)
   prove every shown in shown_replacements { shown.variable.owner != :person } by {
     if shown.variable.owner == :person {
       lemmas.unnamed_is_kept(shown.variable, found.replacements)

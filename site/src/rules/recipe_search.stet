@@ -24,9 +24,12 @@ pub fn find(her_type: Type, entries: [Entry], singles: [Fit]) -> List<Recipe> {
 
   if not is_sought(her_type) { return [] }
   usable = entries.filter(entry => is_usable(entry, singles))
+
+  // Each is set apart from every outer function at once.
+  first = usable.map(entry => entry.type.next_number()).max() else 0
   inners = usable.map(entry => Inner {
     entry,
-    type: set_apart(entry.type),
+    type: set_apart(entry.type, first),
     argument_count: entry.type.arguments().size,
   })
 

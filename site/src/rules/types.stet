@@ -76,3 +76,11 @@ pub fn Type.variables(self) -> List<Variable> {
 
   found
 }
+
+// New variables count on from here, so that they're none of this type's, and come after them all.
+pub fn Type.next_number(self) -> Int {
+  match self {
+    :variable(variable) => variable.number + 1
+    :built(_, parts) => parts.map(part => part.next_number()).max() else 0
+  }
+}
