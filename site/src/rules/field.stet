@@ -65,7 +65,7 @@ pub fn Contents.named(self) -> List<Entry> {
   if self is :name(named) | :name_and_variable(named, _) { named } else { [] }
 }
 
-pub fn Contents.whole_signature(self) -> Signature? {
+spec fn Contents.whole_signature(self) -> Signature? {
   if self is :signature(parsed) | :name_and_variable(_, parsed) { parsed } else { none }
 }
 

@@ -3,7 +3,7 @@ import ./arrangements
 import ./fits
 import ./lemmas { curried, weight }
 import ./library { Entry }
-import ./replacing { Replacement, applied, apply, filled_in, occurs }
+import ./replacing { Replacement, apply, filled_in, occurs }
 import ./types { Type, Variable }
 import ./unification { unify }
 

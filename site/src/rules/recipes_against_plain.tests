@@ -7,7 +7,7 @@ import ./recipe { Recipe }
 import ./samples { Outer }
 import ./signature { Signature }
 import ./spelling
-import ./types { Type, Variable }
+import ./types { Type }
 
 fn expect_agreement(parsed: Signature, entries: [Entry]) {
   found = recipes_for(parsed.type, entries)

@@ -1,6 +1,6 @@
 // Replacing variables with types. The spec functions say what that means, and the code is proved
 // to agree with them.
-import ./types { Former, Type, Variable }
+import ./types { Type, Variable }
 
 pub data Replacement { variable: Variable, value: Type }
 

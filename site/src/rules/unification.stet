@@ -1,6 +1,6 @@
 // Unification finds replacements for variables that make two types the same.
 import ./lemmas { has_no_cycle, respects, solves }
-import ./replacing { Replacement, applied, apply, contains, occurs }
+import ./replacing { Replacement, apply, contains }
 import ./types { Type, Variable }
 
 // Two types are built differently, or a variable would have to stand for a type that contains it.
