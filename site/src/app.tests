@@ -3,6 +3,7 @@ import test_tabs { css, open_tab }
 
 with test_tabs
 
+// README.md shows this search.
 test "the first screen has a result in each group" {
   tab = open_tab("/")
   expect tab.texts(css("hgroup h2")) == ["Exact 1", "More general 1", "Rearranged 1"]
@@ -11,6 +12,12 @@ test "the first screen has a result in each group" {
   expect tab.texts(css(".group-general .replacements li")) == ["α = Text", "β = Float"]
   expect tab.texts(css(".group-rearranged .adjustment"))
     == ["Variables filled in", "Result swapped"]
+  expect tab.texts(css(".group-exact :is(.offered, li)")) == ["[(Text, Float)] → ([Text], [Float])"]
+  expect tab.texts(css(".group-rearranged :is(.offered, li, .adapter)")) == [
+    "[(α, Float)] → ([Float], [α])",
+    "α = Text",
+    "wanted xs = Pair.swap (Stats.scoresAndLabels xs)",
+  ]
 }
 
 test "random use breaks nothing" {
