@@ -10,15 +10,25 @@ pub data TablePlace { query: Query = Query {}, columns: Text = "" }
 // The whole table, at its first page. An address has only what differs from this.
 pub const fresh = TablePlace {}
 
-pub live current = TablePlace {
-  query: Query {
-    search: router.query("search") else fresh.query.search,
-    filter: router.query("filter") else fresh.query.filter,
-    sort: router.query("sort") else fresh.query.sort,
-    page: router.query("page")?.to_int() else fresh.query.page,
-    page_size: router.query("page_size")?.to_int() else fresh.query.page_size,
-  },
-  columns: router.query("columns") else fresh.columns,
+pub live current = place_in(web.query_pairs(router.url))
+
+fn place_in(parameters: [(Text, Text)]) -> TablePlace {
+  var place = copy fresh
+
+  // If a name is repeated, its first value counts.
+  for (name, value) in reverse parameters {
+    match name {
+      "search" => place.query.search = value
+      "filter" => place.query.filter = value
+      "sort" => place.query.sort = value
+      "page" => place.query.page = value.to_int() else fresh.query.page
+      "page_size" => place.query.page_size = value.to_int() else fresh.query.page_size
+      "columns" => place.columns = value
+      else => {}
+    }
+  }
+
+  place
 }
 
 fn TablePlace.parameters(self) -> Map<Text, Text> {

@@ -78,6 +78,10 @@ test "a page or a page size that's no number is ignored" {
   expect tab.is_visible("1–25 of 235")
 }
 
+test "if an address gives the page twice, the first counts" {
+  expect open_tab("/?q=&page=3&page=5").is_visible("51–75 of 235")
+}
+
 test "the table adds only what she changed to the address, and leaves the rest of it" {
   tab = open_tab("/?q=&from=notes#notation")
   tab.click("Page 2")
